@@ -1,0 +1,83 @@
+// Turns one window of samples into the estimate for one of them.
+import ./least_squares { largest_magnitude }
+
+// A reading and when it was taken. The units are yours, and rates are given per unit of time.
+pub data Sample { time: F64, value: F64 }
+
+// What the fit says about one sample.
+pub data Estimate {
+  // The sample's own time and reading, exactly as they were given.
+  time: F64,
+  raw: F64,
+  // The smoothed value. With too few distinct times, it's the mean of the readings at this time.
+  value: F64,
+  // The first and second derivatives, such as a speed and an acceleration. Each is none if the
+  // window has no more distinct times than the degree, if the degree is too low to have that
+  // derivative, or if working it out overflows an F64.
+  slope: F64?,
+  curvature: F64?,
+  // The standard deviation of the window's readings around the fit, which estimates their noise.
+  // It's none if there were no readings to spare, since the fit then passes through them all.
+  scatter: F64?,
+  // The first and last times of the window that was fitted, and how many samples it held.
+  window_start: F64,
+  window_end: F64,
+  window_size: Int,
+}
+
+// Fits a polynomial to a window of finite samples in time order, and reads it at `window[at]`.
+pub fn estimate(window: [Sample], at: Int, degree: Size) -> Estimate {
+  require 0 <= at < window.size
+
+  times = scale_down(window.map(sample => sample.time))
+  values = scale_down(window.map(sample => sample.value))
+  terms = min(degree + 1, count_distinct_times(window))
+  solution = least_squares.solve(times.numbers, values.numbers, at, terms)
+
+  // A fit of lower degree has the right value, but its derivatives would be wrong.
+  is_determined = solution.terms == degree + 1
+  slope = solution.slope.ldexp(values.exponent - times.exponent)
+  curvature = solution.curvature.ldexp(values.exponent - 2 * times.exponent)
+  spare = window.size - solution.terms
+
+  Estimate {
+    time: window[at].time,
+    raw: window[at].value,
+    value: solution.value.ldexp(values.exponent),
+    slope: if is_determined and degree >= 1 { if_finite(slope) } else { none },
+    curvature: if is_determined and degree >= 2 { if_finite(curvature) } else { none },
+    scatter: if spare > 0 {
+      (solution.squared_error / F64(spare)).sqrt().ldexp(values.exponent)
+    } else {
+      none
+    },
+    window_start: window[0].time,
+    window_end: window[window.size - 1].time,
+    window_size: window.size,
+  }
+}
+
+fn count_distinct_times(window: [Sample]) -> Int {
+  var count = 0
+  for i, sample in window {
+    if i == 0 or window[i - 1].time < sample.time { count += 1 }
+  }
+
+  count
+}
+
+// Numbers that have been divided by 2 to the power of `exponent`.
+type Scaled { numbers: List<F64>, exponent: Int }
+
+// Brings the largest number to between 1 and 2, so that neither huge nor tiny units can overflow
+// the fit. Dividing by a power of two doesn't round.
+fn scale_down(take numbers: List<F64>) -> Scaled {
+  exponent = largest_magnitude(numbers).frexp().1 - 1
+  unit = F64(1).ldexp(exponent)
+  for edit number in numbers { number /= unit }
+  Scaled { numbers, exponent }
+}
+
+fn if_finite(number: F64) -> F64? {
+  if number.is_finite() { number } else { none }
+}

@@ -1,0 +1,71 @@
+fn samples(points: [(F64, F64)]) -> List<Sample> {
+  points.map(((time, value)) => Sample { time, value })
+}
+
+fn is_near(found: F64?, expected: F64) -> Bool {
+  found is some(number) and number.is_near(expected, 1e-13 * expected.abs())
+}
+
+test "an estimate describes the fit and its window" {
+  // The best line is 1.5 + t, which misses the readings by 0.5, 1 and 0.5.
+  found = estimate(samples([(0.0, 1.0), (1.0, 3.5), (2.0, 3.0)]), 2, 1)
+  expect found.time == 2.0 and found.raw == 3.0
+  expect is_near(found.value, 3.5) and is_near(found.slope, 1.0)
+  expect is_near(found.scatter, F64(1.5).sqrt())
+  expect (found.window_start, found.window_end, found.window_size) == (0.0, 2.0, 3)
+}
+
+test "a derivative is only given if the degree has it" {
+  degree = each(0..4)
+  found = estimate(samples([(0.0, 0.0), (1.0, 1.0), (3.0, 9.0), (4.0, 16.0)]), 1, degree)
+  expect (found.slope is not none) == (degree >= 1)
+  expect (found.curvature is not none) == (degree >= 2)
+  expect (found.scatter is not none) == (degree < 3)
+}
+
+test "too few distinct times give the mean at that time, and no rates" {
+  found = estimate(samples([(1.0, 1.0), (1.0, 3.0), (2.0, 10.0), (2.0, 12.0)]), 3, each(2, 3, 9))
+  expect found.slope is none and found.curvature is none
+  expect is_near(found.value, 11.0) and is_near(found.scatter, F64(2).sqrt())
+}
+
+test "a lone sample is returned as it is" {
+  found = estimate(samples([(5.0, 0.1)]), 0, each(0..3))
+  expect found.value == 0.1 and found.slope is none and found.scatter is none
+}
+
+test "the two zeros are one time" {
+  expect estimate(samples([(-0.0, 1.0), (0.0, 2.0)]), 0, 1).slope is none
+}
+
+test "huge and tiny units cost no accuracy" {
+  (tick, unit) = each((1e-200, 1e-300), (1e200, 1e300), (1e-100, 1e100), (1e100, 1e-100))
+  found =
+    estimate([1.0, 2.0, 4.0, 7.0].map(t => Sample { time: t * tick, value: t * t * unit }), 2, 2)
+  expect is_near(found.value, 16.0 * unit)
+  expect is_near(found.slope, 8.0 * unit / tick)
+  expect is_near(found.curvature, 2.0 * unit / tick / tick)
+}
+
+test "samples may span the whole range of an F64" {
+  size = each(F64.max_value(), 5e-324)
+  found = estimate(samples([(-size, size), (0.0, 0.0), (size, -size)]), 1, 1)
+  expect found.value == 0.0 and is_near(found.slope, -1.0)
+}
+
+test "a slope too steep for an F64 is left out" {
+  found = estimate(samples([(0.0, 0.0), (1e-300, 1e300)]), 1, 1)
+  expect found.slope is none and is_near(found.value, 1e300)
+}
+
+test "no finite samples give a NaN" (points: List<(F64, F64)>, degree: u8) {
+  window = samples(points)
+    .filter(sample => sample.time.is_finite() and sample.value.is_finite())
+    .sorted_by(sample => sample.time)
+
+  for at in 0..window.size {
+    found = estimate(window, at, degree % 6)
+    expect not found.value.is_nan()
+    expect not (found.scatter is some(scatter) and scatter.is_nan())
+  }
+}
