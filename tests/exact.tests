@@ -1,0 +1,187 @@
+// Compares the fit with the textbook one: the normal equations in powers of the time, solved in
+// whole numbers of any size so that nothing is rounded. Times and readings are whole numbers here.
+import big { Integer }
+import random
+import ../fit { Sample }
+
+fn whole(number: F64) -> Integer {
+  Integer.from_float(number) else panic("the number is finite")
+}
+
+fn ratio(top: Integer, bottom: Integer) -> F64 {
+  top.divide_to_float(bottom) else panic("the ratio fits in an F64")
+}
+
+fn total(numbers: [Integer]) -> Integer {
+  var sum = Integer.from_int(0)
+  for number in numbers { sum = sum.add(number) }
+  sum
+}
+
+fn dot(a: [Integer], b: [Integer]) -> Integer { total(List.filled_by(a.size, i => a[i].mul(b[i]))) }
+
+// The coefficient of the kth power is the readings times weights[k], over the denominator.
+data Filter { weights: List<List<Integer>>, denominator: Integer }
+
+// This is Bareiss's form of Gauss-Jordan elimination, whose divisions leave no remainder.
+fn exact_filter(powers: [List<Integer>]) -> Filter {
+  var rows = powers.map(row => powers.map(other => dot(row, other)) + row)
+  var denominator = Integer.from_int(1)
+  for k in 0..rows.size {
+    pivot = copy rows[k]
+    for i, edit row in rows {
+      if i == k { continue }
+      row = List.filled_by(row.size, j => {
+        crossed = row[j].mul(pivot[k]).sub(row[k].mul(pivot[j]))
+        (crossed.div_rem_floor(denominator) else panic("there are enough distinct times")).quotient
+      })
+    }
+
+    denominator = pivot[k]
+  }
+
+  Filter { weights: rows.map(row => copy row[powers.size..]), denominator }
+}
+
+fn powers_of(offsets: [Integer], terms: Size) -> List<List<Integer>> {
+  List.filled_by(terms, k => offsets.map(offset => offset.pow(k)))
+}
+
+// "Up to rounding" means here that a result is no further off than it could be made by moving each
+// reading by one part in this many of the largest, and each step in time by one part of itself.
+const parts = 100_000_000_000_000
+
+// How far the kth coefficient moves, in all, as each step in time is stretched by one part.
+fn effect_of_steps(offsets: [Integer], readings: [Integer], at: Int, terms: Size, k: Size) -> F64 {
+  fine = offsets.map(offset => offset.mul_int(parts))
+  coefficients = List.filled_by(offsets.size, stretched => {
+    // No step comes before the first sample, so the first coefficient is the unmoved one.
+    extra = offsets[stretched].sub(offsets[max(stretched - 1, 0)])
+    moved = List.filled_by(fine.size, i => if i < stretched { fine[i] } else { fine[i].add(extra) })
+    filter = exact_filter(powers_of(moved.map(time => time.sub(moved[at])), terms))
+    ratio(dot(filter.weights[k], readings).mul(Integer.from_int(parts).pow(k)), filter.denominator)
+  })
+
+  coefficients.sum(coefficient => (coefficient - coefficients[0]).abs())
+}
+
+fn expect_exact_fit(window: [Sample], at: Int, degree: Size) {
+  found = fit.estimate(window, at, degree)
+  terms = min(degree + 1, Set.of(window.map(sample => whole(sample.time).decimal())).size)
+  offsets = window.map(sample => whole(sample.time).sub(whole(window[at].time)))
+  readings = window.map(sample => whole(sample.value))
+  powers = powers_of(offsets, terms)
+  Filter { weights, denominator } = exact_filter(powers)
+  coefficients = weights.map(row => dot(row, readings))
+  nudge = largest_reading(window) / F64(parts)
+
+  for k, result in [some(found.value), found.slope, found.curvature.map(rate => rate / 2.0)] {
+    expect (result is not none) == (k == 0 or k <= degree < terms)
+    number = result else continue
+    error = (number - ratio(coefficients[k], denominator)).abs()
+    allowed = nudge * ratio(total(weights[k].map(weight => weight.abs())), denominator)
+
+    // The steps' effect is slow to work out, and only matters where huge terms cancel.
+    expect error <= allowed or error <= allowed + effect_of_steps(offsets, readings, at, terms, k)
+  }
+
+  expect (found.scatter is not none) == (window.size > terms)
+  if found.scatter is some(scatter) {
+    misses = List.filled_by(window.size, i => {
+      readings[i].mul(denominator).sub(dot(coefficients, powers.map(row => row[i])))
+    })
+
+    variance = ratio(dot(misses, misses), denominator.pow(2).mul_int(window.size - terms))
+    expect scatter.is_near(variance.sqrt(), nudge)
+  }
+}
+
+fn largest_reading(window: [Sample]) -> F64 {
+  window.map(sample => sample.value.abs()).max() else panic("a window has samples")
+}
+
+type Timing = even | jittered | repeating | bursts | wild | late_epoch
+
+fn draw_times(edit rng: random.Rng, timing: Timing, count: Size) -> List<F64> {
+  var time = if timing is :late_epoch { 1.8e15 } else { -100.0 }
+  List.filled_by(count, _ => {
+    time += match timing {
+      :even => 10.0
+      :jittered | :late_epoch => F64(rng.between(1, 20))
+      :repeating => F64(rng.below(2))
+      :bursts => if rng.chance(0.2) { 1e12 } else { F64(rng.between(1, 5)) }
+      :wild => F64(10).powi(rng.below(15))
+    }
+
+    time
+  })
+}
+
+test "noisy readings get the exact fit, up to rounding" (seed: u32, timing: Timing) {
+  var rng = random.new(seed)
+  offset = if rng.chance(0.3) { 1e12 } else { 0.0 }
+  window = draw_times(edit rng, timing, 1 + rng.below(12))
+    .map(time => Sample { time, value: offset + F64(rng.between(-1000, 1000)) })
+
+  expect_exact_fit(window, rng.below(window.size), rng.below(6))
+}
+
+test "a polynomial is reproduced, up to rounding" (seed: u32) {
+  var rng = random.new(seed)
+  degree = rng.below(6)
+  coefficients = List.filled_by(degree + 1, _ => F64(rng.between(-9, 9)))
+  times = draw_times(edit rng, :jittered, degree + 1 + rng.below(6))
+  derivative = differentiate(coefficients)
+  window = times.map(time => Sample { time, value: evaluate(coefficients, time) })
+  tolerance = 1e-12 * largest_reading(window)
+
+  for at, time in times {
+    found = fit.estimate(window, at, degree)
+    expect found.value.is_near(window[at].value, tolerance)
+    if degree >= 1 {
+      expect found.slope is some(slope) and slope.is_near(evaluate(derivative, time), tolerance)
+    }
+
+    if degree >= 2 {
+      expect found.curvature is some(curvature)
+        and curvature.is_near(evaluate(differentiate(derivative), time), tolerance)
+    }
+  }
+}
+
+fn evaluate(coefficients: [F64], time: F64) -> F64 {
+  var sum = 0.0
+  for coefficient in reverse coefficients { sum = sum * time + coefficient }
+  sum
+}
+
+fn differentiate(coefficients: [F64]) -> List<F64> {
+  List.filled_by(max(coefficients.size - 1, 0), k => F64(k + 1) * coefficients[k + 1])
+}
+
+fn with_jagged_readings(times: [F64]) -> List<Sample> {
+  List.filled_by(times.size, i => Sample { time: times[i], value: F64(i * i * 37 % 11) })
+}
+
+test "a burst keeps its accuracy beside samples that are enormously far away" {
+  window = with_jagged_readings([-1e60, 0.0, 1.0, 3.0, 4.0, 6.0, 1e30])
+  expect_exact_fit(window, each(0..7), each(1..5))
+}
+
+// Huge terms cancel here, so the curvature is far more sensitive to the times than to the readings.
+test "samples may be midway between two bursts" {
+  lone = [-13.0, -9.0, -6.0, -1.0, 0.0, 1e12, 2e12, 2e12 + 3.0, 2e12 + 7.0]
+  expect_exact_fit(with_jagged_readings(lone), 5, 5)
+
+  pair = [-9.0, -5.0, -4.0, 0.0, 1e12, 1e12 + 1.0] + [1.0, 4.0, 6.0, 9.0, 14.0].map(t => 2e12 + t)
+  expect_exact_fit(with_jagged_readings(pair), 4, 3)
+}
+
+test "a high degree or a long window stays accurate" {
+  (size, degree) = each((25, 12), (1001, 3))
+  var rng = random.new(1)
+  window = draw_times(edit rng, :jittered, size)
+    .map(time => Sample { time, value: F64(rng.between(-1000, 1000)) })
+
+  expect_exact_fit(window, each(0, size / 2), degree)
+}
