@@ -1,0 +1,76 @@
+fn times_of(estimates: [Estimate]) -> List<F64> { estimates.map(estimate => estimate.time) }
+
+fn windows_of(estimates: [Estimate]) -> List<(F64, F64)> {
+  estimates.map(estimate => (estimate.window_start, estimate.window_end))
+}
+
+// Pushes a reading of the parabola t * t at each time.
+fn Smoother.feed(edit self, times: [F64]) -> List<Estimate> {
+  var estimates = List<Estimate>()
+  for time in times { estimates.append(@push(time, time * time)) }
+  estimates
+}
+
+test "an estimate comes as many samples late as was asked for" {
+  (delay, count) = each((Delay.immediate, 0), (:centered, 2), (:samples(1), 1), (:samples(4), 4))
+  var smoother = Smoother.new(Options { window: each(5, 6), delay })
+  for i in 0..10 {
+    expect times_of(smoother.push(F64(i), 0.0)) == if i < count { [] } else { [F64(i - count)] }
+    expect smoother.pending == min(i + 1, count)
+  }
+}
+
+test "the window grows to its size and then moves, and a flush uses the last one" {
+  var smoother = Smoother.new(Options { window: 3, delay: :centered })
+  expect windows_of(smoother.feed([1.0, 2.0, 4.0, 8.0])) == [(1.0, 2.0), (1.0, 4.0), (2.0, 8.0)]
+  last = smoother.flush()
+  expect times_of(last) == [8.0] and windows_of(last) == [(2.0, 8.0)]
+  expect smoother.flush().is_empty()
+}
+
+test "slopes begin once there are enough distinct times" {
+  var smoother = Smoother.new(Options { window: 5, delay: :immediate })
+  slopes =
+    smoother.feed([1.0, 2.0, 2.0, 4.0, 7.0]).map(found => found.slope.map(x => x.round_to(9)))
+  expect slopes == [none, none, none, some(8.0), some(14.0)]
+}
+
+test "slopes stop while the clock is stuck" {
+  var smoother = Smoother.new(Options { window: 3, degree: 1, delay: :immediate })
+  has_slope = smoother.feed([1.0, 2.0, 2.0, 2.0, 3.0]).map(found => found.slope is not none)
+  expect has_slope == [false, true, true, false, true]
+}
+
+test "samples may follow a flush, and none is answered twice" {
+  var smoother = Smoother.new(Options { window: 5, delay: :centered })
+  expect smoother.feed([1.0, 2.0]).is_empty()
+  expect times_of(smoother.flush()) == [1.0, 2.0]
+  later = smoother.feed([3.0, 4.0, 5.0])
+  expect times_of(later) == [3.0] and windows_of(later) == [(1.0, 5.0)]
+}
+
+test "a refused sample changes nothing" {
+  var smoother = Smoother.new(Options { window: 3, delay: :centered })
+  _ = smoother.feed([1.0, 2.0, 3.0])
+  before = copy smoother
+  bad = each(F64.nan(), F64.infinity(), -F64.infinity())
+  expect smoother.push(bad, 0.0) fails :time_not_finite
+  expect smoother.push(4.0, bad) fails :value_not_finite
+  expect smoother.push(2.5, 0.0) fails :out_of_order
+  expect smoother == before
+}
+
+test "options that couldn't work are refused" {
+  expect Smoother.new(Options { window: 3, degree: -1, delay: :centered }) fails :negative_degree
+  expect Smoother.new(Options { window: each(-1, 0, 2), delay: :centered }) fails :window_too_small
+  expect Smoother.new(Options {
+    window: 3,
+    delay: :samples(each(-1, 3)),
+  }) fails :delay_outside_window
+}
+
+test "a window may hold one sample, or as many as there will ever be" {
+  var smoother =
+    Smoother.new(Options { window: each(1, Int.max_value()), degree: 0, delay: :centered })
+  expect times_of(smoother.feed([1.0, 2.0]) + smoother.flush()) == [1.0, 2.0]
+}
