@@ -20,9 +20,16 @@ pub data Options {
   delay: Delay,
   // 0 is a moving average, 1 also gives a slope, and 2 or more also give a curvature.
   degree: Int = 2,
+  // A step between two samples that's longer than this is a gap, which no fit spans. Leave some
+  // room above the usual step, since times are rounded: 0.8 - 0.7 is a little over 0.1.
+  max_step: F64? = none,
 }
 
-pub type OptionsError = negative_degree | window_too_small | delay_outside_window
+pub type OptionsError =
+  | negative_degree
+  | window_too_small
+  | delay_outside_window
+  | max_step_not_positive
 
 OptionsError is Shown {
   fn text(self) -> Text {
@@ -30,6 +37,7 @@ OptionsError is Shown {
       :negative_degree => "the degree can't be negative"
       :window_too_small => "the window must be larger than the degree"
       :delay_outside_window => "the delay must be at least 0 and less than the window"
+      :max_step_not_positive => "max_step must be a number greater than 0"
     }
   }
 }
@@ -47,12 +55,15 @@ SampleError is Shown {
 }
 
 // Options that have been checked, with the delay as a count of samples.
-type Settings { window: Int, delay: Int, degree: Int }
+type Settings { window: Int, delay: Int, degree: Int, max_step: F64? }
   where 0 <= delay < window and 0 <= degree < window
 
 fn Settings.new(options: Options) -> Settings fails OptionsError {
   if options.degree < 0 { fail :negative_degree }
   if options.window <= options.degree { fail :window_too_small }
+  if options.max_step is some(step) and (step.is_nan() or step <= 0.0) {
+    fail :max_step_not_positive
+  }
 
   delay = match options.delay {
     :immediate => 0
@@ -61,12 +72,16 @@ fn Settings.new(options: Options) -> Settings fails OptionsError {
   }
 
   if delay < 0 or delay >= options.window { fail :delay_outside_window }
-  Settings { window: options.window, delay, degree: options.degree }
+  Settings { window: options.window, delay, degree: options.degree, max_step: options.max_step }
+}
+
+fn Settings.is_gap(self, from: F64, to: F64) -> Bool {
+  @max_step is some(longest) and to - from > longest
 }
 
 pub type Smoother {
   settings: Settings,
-  // The latest samples, oldest first.
+  // The latest samples since the last gap, oldest first.
   window: List<Sample> = [],
   // How many of the latest samples are still waiting for their estimates.
   pub readonly pending: Size = 0,
@@ -76,21 +91,31 @@ pub fn Smoother.new(options: Options) -> Smoother fails OptionsError {
   Smoother { settings: Settings.new(options) }
 }
 
-// Adds a sample, and returns the estimates that are now due, oldest first. Samples may share a
-// time. One that's refused changes nothing, so you can carry on with the next.
+// Adds a sample, and returns the estimates that are now due, oldest first. That's one at most,
+// unless the sample follows a gap, when all those that were pending are due too.
+//
+// Samples may share a time. One that's refused changes nothing, so you can carry on with the next.
 pub fn Smoother.push(edit self, time: F64, value: F64) -> List<Estimate> fails SampleError {
   if not time.is_finite() { fail :time_not_finite }
   if not value.is_finite() { fail :value_not_finite }
   if @window.last() is some(last) and time < last.time { fail :out_of_order }
 
+  follows_gap = @window.last() is some(last) and @settings.is_gap(last.time, time)
+  var estimates: List<Estimate> = if follows_gap { @declare_gap() } else { [] }
+  if @add(Sample { time, value }) is some(due) { estimates.push(due) }
+  estimates
+}
+
+// Moves the window on by one sample, and returns the estimate that has now waited long enough.
+fn Smoother.add(edit self, sample: Sample) -> Estimate? {
   if @window.size == @settings.window { @window.remove(0) }
-  @window.push(Sample { time, value })
+  @window.push(sample)
   if @pending < @settings.delay {
     @pending += 1
-    return []
+    return none
   }
 
-  [fit.estimate(@window, @window.size - 1 - @pending, @settings.degree)]
+  fit.estimate(@window, @window.size - 1 - @pending, @settings.degree)
 }
 
 // Returns the estimates of all the pending samples, without waiting for later ones. Call it at the
@@ -99,5 +124,13 @@ pub fn Smoother.flush(edit self) -> List<Estimate> {
   first = @window.size - @pending
   estimates = List.filled_by(@pending, i => fit.estimate(@window, first + i, @settings.degree))
   @pending = 0
+  estimates
+}
+
+// Flushes, and then starts afresh, so that no fit has samples from both sides of this call. Use it
+// when a sensor is reconnected or its clock is reset. The next sample may have any time.
+pub fn Smoother.declare_gap(edit self) -> List<Estimate> {
+  estimates = @flush()
+  @window.clear()
   estimates
 }

@@ -74,3 +74,43 @@ test "a window may hold one sample, or as many as there will ever be" {
     Smoother.new(Options { window: each(1, Int.max_value()), degree: 0, delay: :centered })
   expect times_of(smoother.feed([1.0, 2.0]) + smoother.flush()) == [1.0, 2.0]
 }
+
+test "a declared gap releases what's pending, and no fit spans it" {
+  var smoother = Smoother.new(Options { window: 5, delay: :centered })
+  expect windows_of(smoother.feed([1.0, 2.0, 3.0])) == [(1.0, 3.0)]
+  expect windows_of(smoother.declare_gap()) == [(1.0, 3.0), (1.0, 3.0)]
+  expect smoother.declare_gap().is_empty()
+  expect windows_of(smoother.feed([4.0, 5.0, 6.0])) == [(4.0, 6.0)]
+}
+
+test "the clock may start again after a declared gap" {
+  var smoother = Smoother.new(Options { window: 3, delay: :immediate })
+  _ = smoother.feed([8.0, 9.0]) + smoother.declare_gap()
+  expect windows_of(smoother.feed([0.0])) == [(0.0, 0.0)]
+}
+
+test "a step is a gap only if it's longer than max_step" {
+  var smoother = Smoother.new(Options { window: 5, delay: :centered, max_step: 2.0 })
+  expect times_of(smoother.feed([0.0, 2.0, 4.0])) == [0.0]
+  released = smoother.feed([6.5])
+  expect times_of(released) == [2.0, 4.0] and windows_of(released) == [(0.0, 4.0), (0.0, 4.0)]
+  expect windows_of(smoother.flush()) == [(6.5, 6.5)]
+}
+
+test "a step too long for an F64 is still a gap" {
+  var smoother = Smoother.new(Options { window: 3, delay: :immediate, max_step: F64.max_value() })
+  _ = smoother.push(-1e308, 0.0)
+  expect windows_of(smoother.push(1e308, 0.0)) == [(1e308, 1e308)]
+}
+
+test "a refused sample doesn't open a gap, and so loses no estimates" {
+  var smoother = Smoother.new(Options { window: 3, delay: :centered, max_step: 2.0 })
+  _ = smoother.feed([1.0, 2.0])
+  expect smoother.push(100.0, F64.nan()) fails :value_not_finite
+  expect windows_of(smoother.feed([3.0])) == [(1.0, 3.0)]
+}
+
+test "max_step must be positive" {
+  options = Options { window: 3, delay: :centered, max_step: each(0.0, -1.0, F64.nan()) }
+  expect Smoother.new(options) fails :max_step_not_positive
+}
