@@ -134,3 +134,22 @@ pub fn Smoother.declare_gap(edit self) -> List<Estimate> {
   @window.clear()
   estimates
 }
+
+// Says which sample of a series was refused, and why.
+pub data BadSample { index: Int, reason: SampleError }
+
+BadSample is Shown {
+  fn text(self) -> Text { "sample at index {@index}: {@reason}" }
+}
+
+// Smooths a whole series, and returns an estimate for each sample, in the same order.
+pub fn smooth(samples: [Sample], options: Options) -> List<Estimate>
+    fails OptionsError | BadSample {
+  var smoother = Smoother.new(options), estimates = List<Estimate>()
+  for index, sample in samples {
+    due = smoother.push(sample.time, sample.value) catch reason { fail BadSample { index, reason } }
+    estimates.append(due)
+  }
+
+  estimates + smoother.flush()
+}

@@ -114,3 +114,24 @@ test "max_step must be positive" {
   options = Options { window: 3, delay: :centered, max_step: each(0.0, -1.0, F64.nan()) }
   expect Smoother.new(options) fails :max_step_not_positive
 }
+
+test "a series gets an estimate for each sample" {
+  samples = [0.0, 1.0, 3.0, 4.0, 20.0, 21.0, 23.0].map(time => Sample { time, value: time * time })
+  estimates = smooth(samples, Options { window: 5, delay: :centered, max_step: 5.0 })
+  expect times_of(estimates) == samples.map(sample => sample.time)
+  expect estimates.all(
+    found => found.slope is some(slope) and slope.is_near(2.0 * found.time, 1e-12)
+  )
+  expect smooth([], Options { window: 5, delay: :centered }).is_empty()
+}
+
+test "a series with a bad sample is refused, with its place" {
+  samples = [0.0, 2.0, 1.0].map(time => Sample { time, value: 0.0 })
+  expect smooth(samples, Options { window: 3, delay: :centered }) fails BadSample {
+    index: 2,
+    reason: :out_of_order,
+  }
+
+  expect "{BadSample { index: 2, reason: :out_of_order }}"
+    == "sample at index 2: the time is earlier than the previous sample's"
+}
