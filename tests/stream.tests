@@ -1,0 +1,118 @@
+// Compares a Smoother with a model that keeps every sample, and checks that smoothing is
+// worthwhile.
+import random
+import ../slopes { Delay, Estimate, Options, Sample, Smoother }
+import ../fit
+
+type Small = Int where 0 <= it <= 4
+
+// A sample comes this much later than the one before.
+type Step = sample(Small) | late_sample | bad_value | flush | gap
+
+// Each sample since the last gap is kept, and so is the count of those that have been answered.
+data Model { window: Int, delay: Int, degree: Int, run: List<Sample> = [], answered: Int = 0 }
+
+// Answers each sample that has at least `wait` later ones, from the latest samples.
+fn Model.answer(edit self, wait: Int) -> List<Estimate> {
+  start = max(@run.size - @window, 0)
+  var estimates = List<Estimate>()
+  while @answered + wait < @run.size {
+    estimates.push(fit.estimate(@run[start..], @answered - start, @degree))
+    @answered += 1
+  }
+
+  estimates
+}
+
+fn Model.end_run(edit self) -> List<Estimate> {
+  estimates = @answer(0)
+  @run = []
+  @answered = 0
+  estimates
+}
+
+test "a Smoother agrees with the model" (
+  steps: List<Step>,
+  degree: Small,
+  delay: Small,
+  spare: Small,
+  has_max_step: Bool,
+) {
+  window = max(degree, delay) + 1 + spare
+  max_step = if has_max_step { some(3.0) } else { none }
+  var smoother = Smoother.new(Options { window, degree, delay: :samples(delay), max_step })
+  var model = Model { window, delay, degree }, time = 0.0
+  for i, step in steps {
+    match step {
+      :sample(later) => {
+        time += F64(later)
+        sample = Sample { time, value: F64(i * i % 17) }
+        released: List<Estimate> = if has_max_step and later > 3 { model.end_run() } else { [] }
+        model.run.push(sample)
+        expect smoother.push(sample.time, sample.value) == released + model.answer(delay)
+      }
+      :late_sample => if not model.run.is_empty() {
+        expect smoother.push(time - 0.5, 0.0) fails :out_of_order
+      }
+      :bad_value => expect smoother.push(time + 9.0, F64.nan()) fails :value_not_finite
+      :flush => expect smoother.flush() == model.answer(0)
+      :gap => expect smoother.declare_gap() == model.end_run()
+    }
+
+    expect smoother.pending == model.run.size - model.answered
+  }
+
+  expect smoother.flush() == model.answer(0)
+}
+
+test "a series is smoothed as if its parts between gaps had been smoothed apart" (
+  before: List<(Small, i16)>,
+  after: List<(Small, i16)>,
+  delay: Small,
+) {
+  options = Options { window: 5, delay: :samples(delay), max_step: 4.0 }
+  first = series(0.0, before)
+  second = series(F64(before.sum(point => point.0)) + 4.5, after)
+  expect slopes.smooth(first + second, options)
+    == slopes.smooth(first, options) + slopes.smooth(second, options)
+}
+
+fn series(start: F64, points: [(Small, i16)]) -> List<Sample> {
+  var time = start
+  points.map(((step, value)) => {
+    time += F64(step)
+    Sample { time, value: F64(value) }
+  })
+}
+
+const noise = 0.01
+
+// A sine wave, read about 50 times a second.
+fn noisy_wave() -> List<Sample> {
+  var rng = random.new(7), time = 0.0
+  List.filled_by(2000, _ => {
+    time += 0.01 + 0.02 * rng.float()
+    Sample { time, value: time.sin() + noise * rng.normal() }
+  })
+}
+
+fn root_mean_square(numbers: [F64]) -> F64 { (numbers.sum(x => x * x) / F64(numbers.size)).sqrt() }
+
+fn slope_error(window: Int, degree: Int, delay: Delay) -> F64 {
+  estimates = slopes.smooth(noisy_wave(), Options { window, degree, delay })
+  root_mean_square(estimates[window..].map(found => {
+    (found.slope else panic("the window is full")) - found.time.cos()
+  }))
+}
+
+test "a fit beats subtracting neighbors, and waiting beats answering at once" {
+  subtracted = slope_error(2, 1, :immediate)
+  immediate = slope_error(21, 2, :immediate)
+  expect immediate < subtracted / 5.0
+  expect slope_error(21, 2, :centered) < immediate / 2.0
+}
+
+test "the scatter measures the noise" {
+  estimates = slopes.smooth(noisy_wave(), Options { window: 9, delay: :centered })
+  expect root_mean_square(estimates.filter_map(found => found.scatter)).is_near(noise, noise / 20.0)
+}
