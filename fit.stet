@@ -29,6 +29,16 @@ pub data Estimate {
 pub fn estimate(window: [Sample], at: Int, degree: Size) -> Estimate {
   require 0 <= at < window.size
 
+  claim result.is_for(window[at])
+  claim if is_in_order(window) and distinct_times(window) <= degree {
+    result.slope is none and result.curvature is none
+  }
+
+  // Whatever the degree, a single instant has no slope.
+  claim if is_in_order(window) and window[0].time == window[window.size - 1].time {
+    result.slope is none
+  }
+
   times = scale_down(window.map(sample => sample.time))
   values = scale_down(window.map(sample => sample.value))
   terms = min(degree + 1, count_distinct_times(window))
@@ -58,8 +68,12 @@ pub fn estimate(window: [Sample], at: Int, degree: Size) -> Estimate {
 }
 
 fn count_distinct_times(window: [Sample]) -> Int {
+  claim if is_in_order(window) { result == distinct_times(window) }
+
   var count = 0
   for i, sample in window {
+    invariant if is_in_order(window) { count == distinct_times(window[..i]) }
+
     if i == 0 or window[i - 1].time < sample.time { count += 1 }
   }
 
@@ -80,4 +94,23 @@ fn scale_down(take numbers: List<F64>) -> Scaled {
 
 fn if_finite(number: F64) -> F64? {
   if number.is_finite() { number } else { none }
+}
+
+// The rest of this file defines the words that claims use.
+
+pub spec fn Estimate.is_for(self, sample: Sample) -> Bool {
+  identical(@time, sample.time) and identical(@raw, sample.value)
+}
+
+pub spec fn is_in_order(samples: [Sample]) -> Bool {
+  every j in 0..samples.size {
+    every i in 0..=j { samples[i].time <= samples[j].time }
+  }
+}
+
+// Counts the samples whose time no earlier sample has.
+pub spec fn distinct_times(samples: [Sample]) -> Int {
+  last = samples.last() else return 0
+  earlier = samples[..samples.size - 1]
+  distinct_times(earlier) + if any sample in earlier { sample.time == last.time } { 0 } else { 1 }
 }

@@ -28,6 +28,8 @@ type BasisCurve { curve: Curve, squared_length: F64 }
 pub fn solve(times: [F64], values: [F64], at: Int, terms: Int) -> Solution {
   require values.size == times.size, 0 <= at < times.size, terms >= 1
 
+  claim 1 <= result.terms <= terms
+
   // Measuring from one of the values keeps a large offset from costing the derivatives any digits.
   var residual = Curve { values: values.map(value => value - values[at]) }
   var newton = Curve { values: List.filled(times.size, 1.0) }
