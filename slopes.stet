@@ -5,7 +5,7 @@
 
 pub module
 
-import ./fit
+import ./fit { is_in_order }
 
 pub type Sample = fit.Sample
 pub type Estimate = fit.Estimate
@@ -86,8 +86,12 @@ pub type Smoother {
   // How many of the latest samples are still waiting for their estimates.
   pub readonly pending: Size = 0,
 }
+  claim @pending <= @settings.delay and @pending <= @window.size <= @settings.window
+  claim is_in_order(@window)
 
 pub fn Smoother.new(options: Options) -> Smoother fails OptionsError {
+  claim if succeeds { result.pending == 0 and result.window.is_empty() }
+
   Smoother { settings: Settings.new(options) }
 }
 
@@ -96,6 +100,17 @@ pub fn Smoother.new(options: Options) -> Smoother fails OptionsError {
 //
 // Samples may share a time. One that's refused changes nothing, so you can carry on with the next.
 pub fn Smoother.push(edit self, time: F64, value: F64) -> List<Estimate> fails SampleError {
+  spec is_late = old @window.last() is some(last) and time < last.time
+
+  claim fails == (not time.is_finite() or not value.is_finite() or is_late)
+  claim if fails { identical(self, old self) }
+  claim identical(@settings, old @settings)
+
+  // Each sample that was waiting, and this one, is now either answered or waiting, and not both.
+  claim if succeeds {
+    identical(answered(result) + @waiting(), (old self).waiting() + [Sample { time, value }])
+  }
+
   if not time.is_finite() { fail :time_not_finite }
   if not value.is_finite() { fail :value_not_finite }
   if @window.last() is some(last) and time < last.time { fail :out_of_order }
@@ -108,6 +123,8 @@ pub fn Smoother.push(edit self, time: F64, value: F64) -> List<Estimate> fails S
 
 // Moves the window on by one sample, and returns the estimate that has now waited long enough.
 fn Smoother.add(edit self, sample: Sample) -> Estimate? {
+  proved require is_in_order(@window + [sample])
+
   if @window.size == @settings.window { @window.remove(0) }
   @window.push(sample)
   if @pending < @settings.delay {
@@ -121,6 +138,9 @@ fn Smoother.add(edit self, sample: Sample) -> Estimate? {
 // Returns the estimates of all the pending samples, without waiting for later ones. Call it at the
 // end of the data. If more samples follow, their fits still use the earlier ones.
 pub fn Smoother.flush(edit self) -> List<Estimate> {
+  claim identical(answered(result), (old self).waiting())
+  claim identical(self, Smoother { ..old self, pending: 0 })
+
   first = @window.size - @pending
   estimates = List.filled_by(@pending, i => fit.estimate(@window, first + i, @settings.degree))
   @pending = 0
@@ -130,6 +150,11 @@ pub fn Smoother.flush(edit self) -> List<Estimate> {
 // Flushes, and then starts afresh, so that no fit has samples from both sides of this call. Use it
 // when a sensor is reconnected or its clock is reset. The next sample may have any time.
 pub fn Smoother.declare_gap(edit self) -> List<Estimate> {
+  claim identical(answered(result), (old self).waiting())
+
+  // Nothing is remembered, so nothing can reach a later fit.
+  claim identical(self, Smoother { settings: old @settings })
+
   estimates = @flush()
   @window.clear()
   estimates
@@ -145,11 +170,25 @@ BadSample is Shown {
 // Smooths a whole series, and returns an estimate for each sample, in the same order.
 pub fn smooth(samples: [Sample], options: Options) -> List<Estimate>
     fails OptionsError | BadSample {
+  claim if succeeds { identical(answered(result), samples) }
+
   var smoother = Smoother.new(options), estimates = List<Estimate>()
   for index, sample in samples {
+    invariant identical(answered(estimates) + smoother.waiting(), samples[..index])
+
     due = smoother.push(sample.time, sample.value) catch reason { fail BadSample { index, reason } }
     estimates.append(due)
   }
 
   estimates + smoother.flush()
+}
+
+// The rest of this file defines the words that claims use.
+
+// The samples that have been accepted, and have no estimate yet.
+pub spec fn Smoother.waiting(self) -> [Sample] { @window[@window.size - @pending..] }
+
+// The samples that these are the estimates of.
+pub spec fn answered(estimates: [Estimate]) -> [Sample] {
+  estimates.map(estimate => Sample { time: estimate.time, value: estimate.raw })
 }
