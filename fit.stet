@@ -26,8 +26,8 @@ pub data Estimate {
 }
 
 // Fits a polynomial to a window of finite samples in time order, and reads it at `window[at]`.
-pub fn estimate(window: [Sample], at: Int, degree: Size) -> Estimate {
-  require 0 <= at < window.size
+pub fn estimate(window: [Sample], at: Int, degree: Int) -> Estimate {
+  require 0 <= at < window.size, 0 <= degree < Int.max_value()
 
   claim result.is_for(window[at])
   claim if is_in_order(window) and distinct_times(window) <= degree {
@@ -69,6 +69,7 @@ pub fn estimate(window: [Sample], at: Int, degree: Size) -> Estimate {
 
 fn count_distinct_times(window: [Sample]) -> Int {
   claim if is_in_order(window) { result == distinct_times(window) }
+  claim window.is_empty() or result >= 1
 
   var count = 0
   for i, sample in window {
@@ -86,6 +87,8 @@ type Scaled { numbers: List<F64>, exponent: Int }
 // Brings the largest number to between 1 and 2, so that neither huge nor tiny units can overflow
 // the fit. Dividing by a power of two doesn't round.
 fn scale_down(take numbers: List<F64>) -> Scaled {
+  claim result.numbers.size == old numbers.size
+
   exponent = largest_magnitude(numbers).frexp().1 - 1
   unit = F64(1).ldexp(exponent)
   for edit number in numbers { number /= unit }

@@ -5,6 +5,8 @@
 
 pub module
 
+must only panic explicitly
+
 import ./fit { is_in_order }
 
 pub type Sample = fit.Sample
@@ -87,10 +89,11 @@ pub type Smoother {
   pub readonly pending: Size = 0,
 }
   claim @pending <= @settings.delay and @pending <= @window.size <= @settings.window
-  claim is_in_order(@window)
+  claim is_in_order(@window) and has_no_gap(@window, @settings.max_step)
 
 pub fn Smoother.new(options: Options) -> Smoother fails OptionsError {
   claim if succeeds { result.pending == 0 and result.window.is_empty() }
+  claim if succeeds { result.settings.follow(options) }
 
   Smoother { settings: Settings.new(options) }
 }
@@ -111,6 +114,31 @@ pub fn Smoother.push(edit self, time: F64, value: F64) -> List<Estimate> fails S
     identical(answered(result) + @waiting(), (old self).waiting() + [Sample { time, value }])
   }
 
+  // The window is the latest samples since the last gap.
+  spec all = old @window + [Sample { time, value }]
+  spec is_joined = has_no_gap(all, (old @settings).max_step)
+
+  claim if succeeds {
+    identical(@window[..], all.last_items(if is_joined { @settings.window } else { 1 }))
+      and @pending == min(if is_joined { old @pending + 1 } else { 1 }, @settings.delay)
+  }
+
+  // Each estimate is made from the window on its own side of the gap.
+  spec released = if is_joined { 0 } else { old @pending }
+
+  claim if succeeds {
+    every i, estimate in result {
+      identical(
+        estimate,
+        if i < released {
+          (old self).estimate_at(i - released)
+        } else {
+          @estimate_at(-1 - @pending)
+        },
+      )
+    }
+  }
+
   if not time.is_finite() { fail :time_not_finite }
   if not value.is_finite() { fail :value_not_finite }
   if @window.last() is some(last) and time < last.time { fail :out_of_order }
@@ -124,6 +152,7 @@ pub fn Smoother.push(edit self, time: F64, value: F64) -> List<Estimate> fails S
 // Moves the window on by one sample, and returns the estimate that has now waited long enough.
 fn Smoother.add(edit self, sample: Sample) -> Estimate? {
   proved require is_in_order(@window + [sample])
+  proved require has_no_gap(@window + [sample], @settings.max_step)
 
   if @window.size == @settings.window { @window.remove(0) }
   @window.push(sample)
@@ -139,6 +168,7 @@ fn Smoother.add(edit self, sample: Sample) -> Estimate? {
 // end of the data. If more samples follow, their fits still use the earlier ones.
 pub fn Smoother.flush(edit self) -> List<Estimate> {
   claim identical(answered(result), (old self).waiting())
+  claim every i, estimate in result { identical(estimate, (old self).estimate_at(i - result.size)) }
   claim identical(self, Smoother { ..old self, pending: 0 })
 
   first = @window.size - @pending
@@ -151,6 +181,7 @@ pub fn Smoother.flush(edit self) -> List<Estimate> {
 // when a sensor is reconnected or its clock is reset. The next sample may have any time.
 pub fn Smoother.declare_gap(edit self) -> List<Estimate> {
   claim identical(answered(result), (old self).waiting())
+  claim every i, estimate in result { identical(estimate, (old self).estimate_at(i - result.size)) }
 
   // Nothing is remembered, so nothing can reach a later fit.
   claim identical(self, Smoother { settings: old @settings })
@@ -191,4 +222,29 @@ pub spec fn Smoother.waiting(self) -> [Sample] { @window[@window.size - @pending
 // The samples that these are the estimates of.
 pub spec fn answered(estimates: [Estimate]) -> [Sample] {
   estimates.map(estimate => Sample { time: estimate.time, value: estimate.raw })
+}
+
+// The estimate that the window alone gives for one of its samples. The latest is at -1.
+spec fn Smoother.estimate_at(self, from_end: Int) -> Estimate {
+  require -@window.size <= from_end < 0
+
+  fit.estimate(@window, @window.size + from_end, @settings.degree)
+}
+
+spec fn has_no_gap(samples: [Sample], max_step: F64?) -> Bool {
+  longest = max_step else return true
+  every i in 1..samples.size { not (samples[i].time - samples[i - 1].time > longest) }
+}
+
+spec fn Settings.follow(self, options: Options) -> Bool {
+  is_delay_right = match options.delay {
+    :immediate => @delay == 0
+    :centered => @window - 2 <= 2 * @delay < @window
+    :samples(count) => @delay == count
+  }
+
+  is_delay_right
+    and @window == options.window
+    and @degree == options.degree
+    and identical(@max_step, options.max_step)
 }

@@ -135,3 +135,9 @@ test "a series with a bad sample is refused, with its place" {
   expect "{BadSample { index: 2, reason: :out_of_order }}"
     == "sample at index 2: the time is earlier than the previous sample's"
 }
+
+test "a degree that no window could reach gives no slope" {
+  options = Options { window: Int.max_value(), degree: Int.max_value() - 1, delay: :immediate }
+  var smoother = Smoother.new(options)
+  expect smoother.feed([1.0, 2.0, 3.0]).all(found => found.slope is none)
+}
