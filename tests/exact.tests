@@ -168,6 +168,16 @@ test "a burst keeps its accuracy beside samples that are enormously far away" {
   expect_exact_fit(window, each(0..7), each(1..5))
 }
 
+test "one window's times may range over a hundred orders of magnitude" (seed: u32) {
+  var rng = random.new(seed)
+  times = List.filled_by(2 + rng.below(7), _ => {
+    F64(rng.between(-9, 9)) * if rng.chance(0.4) { 1.0 } else { F64(10).powi(rng.below(100)) }
+  })
+
+  window = with_jagged_readings(times.sorted_by(time => time))
+  expect_exact_fit(window, rng.below(window.size), rng.below(5))
+}
+
 // Huge terms cancel here, so the curvature is far more sensitive to the times than to the readings.
 test "samples may be midway between two bursts" {
   lone = [-13.0, -9.0, -6.0, -1.0, 0.0, 1e12, 2e12, 2e12 + 3.0, 2e12 + 7.0]
