@@ -19,3 +19,14 @@
 4. I am never given a slope from a window with too few distinct times to determine it.
 5. A result never comes later than the delay that I chose.
 6. A sample that is refused changes nothing.
+
+## Other rules
+- With too few distinct times, the smoothed value is the mean of the readings at the sample's own
+  time, and the scatter is that of the window's readings around such means.
+- A step of exactly `max_step` isn't a gap.
+- A gap is only seen when the sample after it arrives. There is no clock, so a caller whose sensor
+  may go quiet flushes by itself.
+- A slope or a curvature is none if working it out overflows an F64. A value or a scatter that is
+  itself too large for an F64, which takes readings near 1e308, is infinite.
+- Times that differ by less than about 1e-308 of the window's largest time lose accuracy, and in the
+  end count as one.

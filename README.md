@@ -1,3 +1,84 @@
 # slopes
+Smoothed values, speeds and accelerations from noisy samples that are unevenly timed. It fits a
+small polynomial over a moving window, as a Savitzky-Golay filter does, but uses each sample's real
+time.
 
-Smoothed values, slopes and curvatures of unevenly timed samples. SPEC.md describes it.
+Add it to your project with `stet add PATH_TO_THIS_FOLDER local/slopes`, and then:
+
+```stet
+import local/slopes { Estimate, Options, Smoother }
+
+fn show(estimates: [Estimate]) {
+  for found in estimates {
+    speed = found.slope.map(slope => slope.to_fixed(1)) else "unknown"
+    Console.print("at {found.time} s: position {found.value.to_fixed(1)}, speed {speed}")
+  }
+}
+
+fn main() {
+  var smoother = Smoother.new(Options { window: 5, delay: :centered, max_step: 2.0 })
+  for (time, position) in [(0.0, 0.1), (0.9, 0.8), (2.1, 4.5), (3.0, 8.9), (4.2, 17.7), (9.0, 3.0)] {
+    show(smoother.push(time, position))
+  }
+
+  show(smoother.flush())  // The last samples are still waiting for later ones.
+}
+```
+```text
+at 0 s: position 0.1, speed -0.2
+at 0.9 s: position 0.9, speed 1.8
+at 2.1 s: position 4.4, speed 4.2
+at 3 s: position 9.0, speed 6.0
+at 4.2 s: position 17.7, speed 8.5
+at 9 s: position 3.0, speed unknown
+```
+The last sample is alone after a gap, so it has no speed. demo/main.stet is a longer example.
+
+## Options
+| Option | Meaning |
+|-|-|
+| `window` | The most samples in one fit, which must be more than the degree. More remove more noise, and blur quick changes more. |
+| `delay` | How many later samples an estimate waits for: `:immediate` (none), `:centered` (`(window - 1) / 2`, the most accurate) or `:samples(n)`, with n less than the window. |
+| `degree` | 2 unless you say. 0 is a moving average, 1 adds a slope, and 2 or more add a curvature. |
+| `max_step` | Optional. A longer step between two samples is a gap. Leave some room above your usual step, since times are rounded. |
+
+## Calls
+| Call | What it does |
+|-|-|
+| `Smoother.new(options)` | Makes a smoother, or fails with an `OptionsError`. |
+| `push(time, value)` | Adds a sample, and returns the estimates that are due. Times may repeat. It fails with a `SampleError` if the time goes back or a number isn't finite, and you can carry on. |
+| `flush()` | Returns the estimates that are still pending. More samples may follow. |
+| `declare_gap()` | Flushes and starts afresh. The next sample may have any time. |
+| `pending` | How many samples are waiting for their estimates. |
+| `slopes.smooth(samples, options)` | Smooths a whole list of `Sample { time, value }`. It fails with an `OptionsError`, or a `BadSample` that has the index. |
+
+## An estimate
+| Field | Meaning |
+|-|-|
+| `time`, `raw` | The sample, as you gave it. |
+| `value` | The smoothed value. |
+| `slope`, `curvature` | The first and second derivatives, per unit of your time. They're none unless the window has more distinct times than the degree. |
+| `scatter` | The standard deviation of the readings around the fit: √(squared errors / (samples − coefficients)). It's none if no sample is spare. |
+| `window_start`, `window_end`, `window_size` | The samples that were fitted. |
+
+At the start, and after a gap, the window is still filling, so the first estimates are noisier and
+may have no slope. Each estimate takes time in proportion to window × (degree + 1)²: about 0.3 µs
+for a quadratic through 9 samples, and 20 µs through 1,001. Only one window is kept in memory.
+
+## What's proved
+- After any calls and then a flush, each accepted sample has exactly one estimate, in order, with
+  its own time and reading. The same holds for `smooth`, when it succeeds.
+- No fit spans a gap. Each estimate is made from one window alone, a window never holds a step
+  longer than `max_step`, and `declare_gap` leaves nothing behind.
+- A window with no more distinct times than the degree gives no slope and no curvature.
+- A sample is answered as soon as the chosen number of later ones have come, or at a gap or a flush.
+- `push` refuses only what's listed above, and then changes nothing.
+- No index goes out of range.
+
+## What's only tested
+- The numbers themselves. A polynomial of the chosen degree is reproduced, and noisy readings get
+  the least-squares fit. That's compared with exact arithmetic, on even, repeated and bursty times:
+  the error is no more than changing the inputs by one part in 10¹⁴ could cause.
+- That a slope is given when there are enough distinct times, and that no result is a NaN.
+- Which options are refused, and that `smooth` accepts a good series and treats gaps as a `Smoother`
+  does.
