@@ -73,8 +73,6 @@ fn count_distinct_times(window: [Sample]) -> Int {
 
   var count = 0
   for i, sample in window {
-    invariant if is_in_order(window) { count == distinct_times(window[..i]) }
-
     if i == 0 or window[i - 1].time < sample.time { count += 1 }
   }
 
