@@ -72,7 +72,8 @@ for a quadratic through 9 samples, and 20 µs through 1,001. Only one window is 
   longer than `max_step`, and `declare_gap` leaves nothing behind.
 - A window with no more distinct times than the degree gives no slope and no curvature.
 - A sample is answered as soon as the chosen number of later ones have come, or at a gap or a flush.
-- `push` refuses only what's listed above, and then changes nothing.
+- Options and samples are refused exactly when they're unusable: a limit above is broken, the degree
+  or the delay is negative, or `max_step` isn't positive. A refused `push` changes nothing.
 - No index goes out of range.
 
 ## What's only tested
@@ -80,5 +81,4 @@ for a quadratic through 9 samples, and 20 µs through 1,001. Only one window is 
   the least-squares fit. That's compared with exact arithmetic, on even, repeated and bursty times:
   the error is no more than changing the inputs by one part in 10¹⁴ could cause.
 - That a slope is given when there are enough distinct times, and that no result is a NaN.
-- Which options are refused, and that `smooth` accepts a good series and treats gaps as a `Smoother`
-  does.
+- Which error is reported, and that `smooth` treats gaps as a `Smoother` does.

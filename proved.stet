@@ -6,6 +6,7 @@ pub type Call = push(Sample) | flush | declare_gap
 // After any calls and a flush, each accepted sample has exactly one estimate, in order, with its
 // own time and reading.
 pub fn accept_then_flush(options: Options, calls: [Call]) -> (List<Sample>, List<Estimate>) {
+  claim succeeds == options.are_usable()
   claim if succeeds { identical(result.0[..], answered(result.1)) }
 
   var smoother = Smoother.new(options), accepted = List<Sample>(), estimates = List<Estimate>()

@@ -92,6 +92,7 @@ pub type Smoother {
   claim is_in_order(@window) and has_no_gap(@window, @settings.max_step)
 
 pub fn Smoother.new(options: Options) -> Smoother fails OptionsError {
+  claim succeeds == options.are_usable()
   claim if succeeds { result.pending == 0 and result.window.is_empty() }
   claim if succeeds { result.settings.follow(options) }
 
@@ -201,11 +202,16 @@ BadSample is Shown {
 // Smooths a whole series, and returns an estimate for each sample, in the same order.
 pub fn smooth(samples: [Sample], options: Options) -> List<Estimate>
     fails OptionsError | BadSample {
+  spec are_finite = every sample in samples { sample.time.is_finite() and sample.value.is_finite() }
+
+  claim succeeds == (options.are_usable() and are_finite and is_in_order(samples))
   claim if succeeds { identical(answered(result), samples) }
 
   var smoother = Smoother.new(options), estimates = List<Estimate>()
   for index, sample in samples {
     invariant identical(answered(estimates) + smoother.waiting(), samples[..index])
+    invariant identical(smoother.window.last(), samples[..index].last())
+    invariant is_in_order(samples[..index])
 
     due = smoother.push(sample.time, sample.value) catch reason { fail BadSample { index, reason } }
     estimates.append(due)
@@ -234,6 +240,12 @@ spec fn Smoother.estimate_at(self, from_end: Int) -> Estimate {
 spec fn has_no_gap(samples: [Sample], max_step: F64?) -> Bool {
   longest = max_step else return true
   every i in 1..samples.size { not (samples[i].time - samples[i - 1].time > longest) }
+}
+
+pub spec fn Options.are_usable(self) -> Bool {
+  0 <= @degree < @window
+    and (if @delay is :samples(count) { 0 <= count < @window })
+    and (if @max_step is some(step) { step > 0.0 })
 }
 
 spec fn Settings.follow(self, options: Options) -> Bool {
