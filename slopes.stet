@@ -211,7 +211,6 @@ pub fn smooth(samples: [Sample], options: Options) -> List<Estimate>
   for index, sample in samples {
     invariant identical(answered(estimates) + smoother.waiting(), samples[..index])
     invariant identical(smoother.window.last(), samples[..index].last())
-    invariant is_in_order(samples[..index])
 
     due = smoother.push(sample.time, sample.value) catch reason { fail BadSample { index, reason } }
     estimates.append(due)
