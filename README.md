@@ -74,7 +74,7 @@ for a quadratic through 9 samples, and 20 µs through 1,001. Only one window is 
 - A sample is answered as soon as the chosen number of later ones have come, or at a gap or a flush.
 - Options and samples are refused exactly when they're unusable: a limit above is broken, the degree
   or the delay is negative, or `max_step` isn't positive. A refused `push` changes nothing.
-- No index goes out of range.
+- No call panics, whatever you pass it. That doesn't cover running out of memory.
 
 ## What's only tested
 - The numbers themselves. A polynomial of the chosen degree is reproduced, and noisy readings get

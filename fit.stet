@@ -86,6 +86,7 @@ type Scaled { numbers: List<F64>, exponent: Int }
 // the fit. Dividing by a power of two doesn't round.
 fn scale_down(take numbers: List<F64>) -> Scaled {
   claim result.numbers.size == old numbers.size
+  claim -1101 <= result.exponent <= 1099  // So that exponents can be subtracted with no guard.
 
   exponent = largest_magnitude(numbers).frexp().1 - 1
   unit = F64(1).ldexp(exponent)

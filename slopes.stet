@@ -5,7 +5,7 @@
 
 pub module
 
-must only panic explicitly
+must not panic
 
 import ./fit { is_in_order }
 
@@ -87,8 +87,8 @@ pub type Smoother {
   window: List<Sample> = [],
   // How many of the latest samples are still waiting for their estimates.
   pub readonly pending: Size = 0,
-}
-  claim @pending <= @settings.delay and @pending <= @window.size <= @settings.window
+} where pending <= settings.delay and pending <= window.size
+  claim @window.size <= @settings.window
   claim is_in_order(@window) and has_no_gap(@window, @settings.max_step)
 
 pub fn Smoother.new(options: Options) -> Smoother fails OptionsError {
