@@ -70,6 +70,8 @@ for a quadratic through 9 samples, and 20 µs through 1,001. Only one window is 
   its own time and reading. The same holds for `smooth`, when it succeeds.
 - No fit spans a gap. Each estimate is made from one window alone, a window never holds a step
   longer than `max_step`, and `declare_gap` leaves nothing behind.
+- `window_start`, `window_end` and `window_size` are the first time, the last time and the size of
+  the window that an estimate was made from.
 - A window with no more distinct times than the degree gives no slope and no curvature.
 - A sample is answered as soon as the chosen number of later ones have come, or at a gap or a flush.
 - Options and samples are refused exactly when they're unusable: a limit above is broken, the degree

@@ -29,7 +29,13 @@ pub data Estimate {
 pub fn estimate(window: [Sample], at: Int, degree: Int) -> Estimate {
   require 0 <= at < window.size, 0 <= degree < Int.max_value()
 
-  claim result.is_for(window[at])
+  claim result.is_for(window[at]) and result.describes(window)
+
+  // Nothing that was fitted lies outside the times that the user is told.
+  claim if is_in_order(window) {
+    every sample in window { result.window_start <= sample.time <= result.window_end }
+  }
+
   claim if is_in_order(window) and distinct_times(window) <= degree {
     result.slope is none and result.curvature is none
   }
@@ -102,6 +108,12 @@ fn if_finite(number: F64) -> F64? {
 
 pub spec fn Estimate.is_for(self, sample: Sample) -> Bool {
   identical(@time, sample.time) and identical(@raw, sample.value)
+}
+
+pub spec fn Estimate.describes(self, window: [Sample]) -> Bool {
+  @window_size == window.size
+    and (window.first() is some(first) and identical(@window_start, first.time))
+    and (window.last() is some(last) and identical(@window_end, last.time))
 }
 
 pub spec fn is_in_order(samples: [Sample]) -> Bool {

@@ -140,6 +140,12 @@ pub fn Smoother.push(edit self, time: F64, value: F64) -> List<Estimate> fails S
     }
   }
 
+  claim if succeeds {
+    every i, estimate in result {
+      estimate.describes(if i < released { old @window } else { @window })
+    }
+  }
+
   if not time.is_finite() { fail :time_not_finite }
   if not value.is_finite() { fail :value_not_finite }
   if @window.last() is some(last) and time < last.time { fail :out_of_order }
@@ -170,6 +176,7 @@ fn Smoother.add(edit self, sample: Sample) -> Estimate? {
 pub fn Smoother.flush(edit self) -> List<Estimate> {
   claim identical(answered(result), (old self).waiting())
   claim every i, estimate in result { identical(estimate, (old self).estimate_at(i - result.size)) }
+  claim every estimate in result { estimate.describes(old @window) }
   claim identical(self, Smoother { ..old self, pending: 0 })
 
   first = @window.size - @pending
@@ -183,6 +190,7 @@ pub fn Smoother.flush(edit self) -> List<Estimate> {
 pub fn Smoother.declare_gap(edit self) -> List<Estimate> {
   claim identical(answered(result), (old self).waiting())
   claim every i, estimate in result { identical(estimate, (old self).estimate_at(i - result.size)) }
+  claim every estimate in result { estimate.describes(old @window) }
 
   // Nothing is remembered, so nothing can reach a later fit.
   claim identical(self, Smoother { settings: old @settings })
