@@ -70,6 +70,9 @@ for a quadratic through 9 samples, and 20 µs through 1,001. Only one window is 
   its own time and reading. The same holds for `smooth`, when it succeeds.
 - No fit spans a gap. Each estimate is made from one window alone, a window never holds a step
   longer than `max_step`, and `declare_gap` leaves nothing behind.
+- `smooth` fits each sample with the degree that you chose. Its window reaches forward by the delay
+  and then back until it's full, and stops short only at a gap or an end of the series. No
+  estimate's `window_start` and `window_end` are on opposite sides of a gap.
 - `window_start`, `window_end` and `window_size` are the first time, the last time and the size of
   the window that an estimate was made from.
 - A window with no more distinct times than the degree gives no slope and no curvature.
@@ -83,4 +86,4 @@ for a quadratic through 9 samples, and 20 µs through 1,001. Only one window is 
   the least-squares fit. That's compared with exact arithmetic, on even, repeated and bursty times:
   the error is no more than changing the inputs by one part in 10¹⁴ could cause.
 - That a slope is given when there are enough distinct times, and that no result is a NaN.
-- Which error is reported, and that `smooth` treats gaps as a `Smoother` does.
+- Which error is reported.

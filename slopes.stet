@@ -215,10 +215,43 @@ pub fn smooth(samples: [Sample], options: Options) -> List<Estimate>
   claim succeeds == (options.are_usable() and are_finite and is_in_order(samples))
   claim if succeeds { identical(answered(result), samples) }
 
+  // Each estimate is the fit of the chosen degree, through the window that the options call for.
+  claim if succeeds {
+    every i, estimate in result { options.calls_for(estimate, samples, i) }
+  }
+
+  // Whatever those windows are, none is too large, and each lies on one side of every gap.
+  claim if succeeds {
+    every estimate in result {
+      1 <= estimate.window_size <= options.window
+        and estimate.window_start <= estimate.time <= estimate.window_end
+    }
+  }
+
+  claim if succeeds and options.max_step is some(longest) {
+    every estimate in result {
+      every i in 1..samples.size {
+        (before, after) = (samples[i - 1].time, samples[i].time)
+        if after - before > longest {
+          estimate.window_end <= before or after <= estimate.window_start
+        }
+      }
+    }
+  }
+
   var smoother = Smoother.new(options), estimates = List<Estimate>()
   for index, sample in samples {
     invariant identical(answered(estimates) + smoother.waiting(), samples[..index])
     invariant identical(smoother.window.last(), samples[..index].last())
+    invariant smoother.settings.follow(options)
+    invariant if index > 0 {
+      run = samples[options.run_start(samples, index - 1)..index]
+      identical(smoother.window[..], run.last_items(options.window))
+        and smoother.pending == min(options.delay_in_samples(), run.size)
+    }
+
+    invariant estimates.size == index - smoother.pending
+    invariant every i, estimate in estimates { options.calls_for(estimate, samples, i) }
 
     due = smoother.push(sample.time, sample.value) catch reason { fail BadSample { index, reason } }
     estimates.append(due)
@@ -266,4 +299,56 @@ spec fn Settings.follow(self, options: Options) -> Bool {
     and @window == options.window
     and @degree == options.degree
     and identical(@max_step, options.max_step)
+}
+
+// Whether this is the estimate that these options call for at `samples[i]`.
+spec fn Options.calls_for(self, estimate: Estimate, samples: [Sample], i: Int) -> Bool {
+  require @are_usable(), 0 <= i < samples.size <= 1 << 48
+
+  (start, end) = @window_for(samples, i)
+  identical(estimate, fit.estimate(samples[start..end], i - start, @degree))
+    and estimate.describes(samples[start..end])
+}
+
+// The range of samples that are fitted for `samples[i]`. It reaches forward by the delay, and then
+// back until the window is full, and it stops short at a gap or at either end of the series.
+spec fn Options.window_for(self, samples: [Sample], i: Int) -> (Int, Int) {
+  require 0 <= i < samples.size
+
+  end = min(i + 1 + @delay_in_samples(), @run_end(samples, i))
+  (max(end - @window, @run_start(samples, i)), end)
+}
+
+spec fn Options.delay_in_samples(self) -> Int {
+  match @delay {
+    :immediate => 0
+    :centered => (@window - 1) / 2
+    :samples(count) => count
+  }
+}
+
+// Gaps divide a series into runs. `samples[i]` is in the one from run_start up to run_end.
+spec fn Options.run_start(self, samples: [Sample], i: Int) -> Int {
+  require 0 <= i < samples.size
+
+  claim 0 <= result <= i and @is_boundary(samples, result)
+  claim every j in result + 1..=i { not @is_boundary(samples, j) }
+
+  if @is_boundary(samples, i) { i } else { @run_start(samples, i - 1) }
+}
+
+spec fn Options.run_end(self, samples: [Sample], i: Int) -> Int {
+  require 0 <= i < samples.size
+
+  claim i < result <= samples.size and @is_boundary(samples, result)
+  claim every j in i + 1..result { not @is_boundary(samples, j) }
+  decreases samples.size - i
+
+  if @is_boundary(samples, i + 1) { i + 1 } else { @run_end(samples, i + 1) }
+}
+
+// Whether there's a gap, or an end of the series, just before index i.
+spec fn Options.is_boundary(self, samples: [Sample], i: Int) -> Bool {
+  not (0 < i < samples.size)
+    or (@max_step is some(longest) and samples[i].time - samples[i - 1].time > longest)
 }

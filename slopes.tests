@@ -125,6 +125,14 @@ test "a series gets an estimate for each sample" {
   expect smooth([], Options { window: 5, delay: :centered }).is_empty()
 }
 
+test "a series' windows reach forward by the delay, and stop at a gap" {
+  samples = [1.0, 2.0, 3.0, 4.0, 5.0, 9.0, 10.0].map(time => Sample { time, value: 0.0 })
+  estimates = smooth(samples, Options { window: 4, delay: :centered, max_step: 1.0 })
+  expect windows_of(estimates[..5]) == [(1.0, 2.0), (1.0, 3.0), (1.0, 4.0), (2.0, 5.0), (2.0, 5.0)]
+  expect windows_of(estimates[5..]) == [(9.0, 10.0), (9.0, 10.0)]
+  expect estimates.map(found => found.window_size) == [2, 3, 4, 4, 4, 2, 2]
+}
+
 test "a series with a bad sample is refused, with its place" {
   samples = [0.0, 2.0, 1.0].map(time => Sample { time, value: 0.0 })
   expect smooth(samples, Options { window: 3, delay: :centered }) fails BadSample {
