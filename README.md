@@ -78,7 +78,8 @@ for a quadratic through 9 samples, and 20 µs through 1,001. Only one window is 
 - A window with no more distinct times than the degree gives no slope and no curvature.
 - A sample is answered as soon as the chosen number of later ones have come, or at a gap or a flush.
 - Options and samples are refused exactly when they're unusable: a limit above is broken, the degree
-  or the delay is negative, or `max_step` isn't positive. A refused `push` changes nothing.
+  or the delay is negative, or `max_step` isn't positive. A refused `push` changes nothing. The
+  error names a fault that's really there, and a `BadSample` has the index of the first bad sample.
 - No call panics, whatever you pass it. That doesn't cover running out of memory.
 
 ## What's only tested
@@ -86,4 +87,3 @@ for a quadratic through 9 samples, and 20 µs through 1,001. Only one window is 
   the least-squares fit. That's compared with exact arithmetic, on even, repeated and bursty times:
   the error is no more than changing the inputs by one part in 10¹⁴ could cause.
 - That a slope is given when there are enough distinct times, and that no result is a NaN.
-- Which error is reported.

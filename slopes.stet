@@ -93,6 +93,7 @@ pub type Smoother {
 
 pub fn Smoother.new(options: Options) -> Smoother fails OptionsError {
   claim succeeds == options.are_usable()
+  claim if fails OptionsError(error) { options.has_fault(error) }
   claim if succeeds { result.pending == 0 and result.window.is_empty() }
   claim if succeeds { result.settings.follow(options) }
 
@@ -107,6 +108,7 @@ pub fn Smoother.push(edit self, time: F64, value: F64) -> List<Estimate> fails S
   spec is_late = old @window.last() is some(last) and time < last.time
 
   claim fails == (not time.is_finite() or not value.is_finite() or is_late)
+  claim if fails SampleError(reason) { has_fault(Sample { time, value }, old @window, reason) }
   claim if fails { identical(self, old self) }
   claim identical(@settings, old @settings)
 
@@ -210,9 +212,16 @@ BadSample is Shown {
 // Smooths a whole series, and returns an estimate for each sample, in the same order.
 pub fn smooth(samples: [Sample], options: Options) -> List<Estimate>
     fails OptionsError | BadSample {
-  spec are_finite = every sample in samples { sample.time.is_finite() and sample.value.is_finite() }
+  claim succeeds == (options.are_usable() and is_good_series(samples))
+  claim if fails OptionsError(error) { options.has_fault(error) }
 
-  claim succeeds == (options.are_usable() and are_finite and is_in_order(samples))
+  // The sample that's blamed is the first bad one.
+  claim if fails BadSample { index, reason } {
+    0 <= index < samples.size
+      and is_good_series(samples[..index])
+      and has_fault(samples[index], samples[..index], reason)
+  }
+
   claim if succeeds { identical(answered(result), samples) }
 
   // Each estimate is the fit of the chosen degree, through the window that the options call for.
@@ -286,6 +295,28 @@ pub spec fn Options.are_usable(self) -> Bool {
   0 <= @degree < @window
     and (if @delay is :samples(count) { 0 <= count < @window })
     and (if @max_step is some(step) { step > 0.0 })
+}
+
+spec fn Options.has_fault(self, error: OptionsError) -> Bool {
+  match error {
+    :negative_degree => @degree < 0
+    :window_too_small => @window <= @degree
+    :delay_outside_window => @delay is :samples(count) and not (0 <= count < @window)
+    :max_step_not_positive => @max_step is some(step) and not (step > 0.0)
+  }
+}
+
+spec fn is_good_series(samples: [Sample]) -> Bool {
+  is_in_order(samples)
+    and every sample in samples { sample.time.is_finite() and sample.value.is_finite() }
+}
+
+spec fn has_fault(sample: Sample, earlier: [Sample], reason: SampleError) -> Bool {
+  match reason {
+    :time_not_finite => not sample.time.is_finite()
+    :value_not_finite => not sample.value.is_finite()
+    :out_of_order => earlier.last() is some(last) and sample.time < last.time
+  }
 }
 
 spec fn Settings.follow(self, options: Options) -> Bool {
