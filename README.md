@@ -76,6 +76,10 @@ for a quadratic through 9 samples, and 20 µs through 1,001. Only one window is 
 - `window_start`, `window_end` and `window_size` are the first time, the last time and the size of
   the window that an estimate was made from.
 - A window with no more distinct times than the degree gives no slope and no curvature.
+- Up to degree 4, a window with more clearly distinct times than the degree has its slope or its
+  curvature withheld only if the number that was worked out isn't finite. A time is clearly distinct
+  if it's at least 10⁻¹³ of the window's largest after the one before, and that largest is between
+  10⁻³⁰ and 10³⁰ in size.
 - A sample is answered as soon as the chosen number of later ones have come, or at a gap or a flush.
 - Options and samples are refused exactly when they're unusable: a limit above is broken, the degree
   or the delay is negative, or `max_step` isn't positive. A refused `push` changes nothing. The

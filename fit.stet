@@ -1,5 +1,9 @@
 // Turns one window of samples into the estimate for one of them.
-import ./least_squares { largest_magnitude }
+import ./least_squares {
+  are_modest, is_largest_magnitude, largest_magnitude, least_step, stands_apart, times_apart,
+}
+
+part proofs/scaling
 
 // A reading and when it was taken. The units are yours, and rates are given per unit of time.
 pub data Sample { time: F64, value: F64 }
@@ -45,31 +49,67 @@ pub fn estimate(window: [Sample], at: Int, degree: Int) -> Estimate {
     result.slope is none
   }
 
-  times = scale_down(window.map(sample => sample.time))
-  values = scale_down(window.map(sample => sample.value))
-  terms = min(degree + 1, count_distinct_times(window))
-  solution = least_squares.solve(times.numbers, values.numbers, at, terms)
+  // With enough times that are clearly distinct, only a rate that isn't finite is withheld.
+  claim if degree <= 4 and has_clear_times(window, degree + 1) {
+    worked_out = fit_window(window, at, degree)
+    (result.slope is not none) == (degree >= 1 and worked_out.slope.is_finite())
+      and (result.curvature is not none) == (degree >= 2 and worked_out.curvature.is_finite())
+  }
+
+  claim if result.slope is some(slope) { degree >= 1 and slope.is_finite() }
+  claim if result.curvature is some(curvature) { degree >= 2 and curvature.is_finite() }
+  claim if window.size > degree + 1 { result.scatter is not none }
+
+  fitted = fit_window(window, at, degree)
 
   // A fit of lower degree has the right value, but its derivatives would be wrong.
-  is_determined = solution.terms == degree + 1
-  slope = solution.slope.ldexp(values.exponent - times.exponent)
-  curvature = solution.curvature.ldexp(values.exponent - 2 * times.exponent)
-  spare = window.size - solution.terms
+  is_determined = fitted.terms == degree + 1
 
   Estimate {
     time: window[at].time,
     raw: window[at].value,
+    value: fitted.value,
+    slope: if is_determined and degree >= 1 { if_finite(fitted.slope) } else { none },
+    curvature: if is_determined and degree >= 2 { if_finite(fitted.curvature) } else { none },
+    scatter: fitted.scatter,
+    window_start: window[0].time,
+    window_end: window[window.size - 1].time,
+    window_size: window.size,
+  }
+}
+
+// A fit in the samples' own units, before any rate is withheld.
+type Fit { value: F64, slope: F64, curvature: F64, scatter: F64?, terms: Int }
+
+fn fit_window(window: [Sample], at: Int, degree: Int) -> Fit {
+  require 0 <= at < window.size, 0 <= degree < Int.max_value()
+
+  claim if degree <= 4 and has_clear_times(window, degree + 1) { result.terms == degree + 1 }
+
+  times = scale_down(window.map(sample => sample.time))
+  values = scale_down(window.map(sample => sample.value))
+  terms = min(degree + 1, count_distinct_times(window))
+  prove if has_clear_times(window, degree + 1) {
+    terms == degree + 1
+      and are_modest(times.numbers)
+      and times_apart(times.numbers, least_step) >= terms
+  } by {
+    scaling_keeps_times_apart(window, times.numbers, F64(1).ldexp(times.exponent))
+  }
+
+  solution = least_squares.solve(times.numbers, values.numbers, at, terms)
+  spare = window.size - solution.terms
+
+  Fit {
     value: solution.value.ldexp(values.exponent),
-    slope: if is_determined and degree >= 1 { if_finite(slope) } else { none },
-    curvature: if is_determined and degree >= 2 { if_finite(curvature) } else { none },
+    slope: solution.slope.ldexp(values.exponent - times.exponent),
+    curvature: solution.curvature.ldexp(values.exponent - 2 * times.exponent),
     scatter: if spare > 0 {
       (solution.squared_error / F64(spare)).sqrt().ldexp(values.exponent)
     } else {
       none
     },
-    window_start: window[0].time,
-    window_end: window[window.size - 1].time,
-    window_size: window.size,
+    terms: solution.terms,
   }
 }
 
@@ -94,7 +134,18 @@ fn scale_down(take numbers: List<F64>) -> Scaled {
   claim result.numbers.size == old numbers.size
   claim -1101 <= result.exponent <= 1099  // So that exponents can be subtracted with no guard.
 
+  claim every i, number in old numbers {
+    identical(result.numbers[i], number / F64(1).ldexp(result.exponent))
+  }
+
+  claim every largest: F64 {
+    if is_largest_magnitude(largest, old numbers) and 1e-30 <= largest <= 1e30 {
+      F64(1).ldexp(result.exponent) <= largest <= 2.0 * F64(1).ldexp(result.exponent)
+    }
+  }
+
   exponent = largest_magnitude(numbers).frexp().1 - 1
+  proof unit_is_within_half(largest_magnitude(numbers))
   unit = F64(1).ldexp(exponent)
   for edit number in numbers { number /= unit }
   Scaled { numbers, exponent }
@@ -127,4 +178,18 @@ pub spec fn distinct_times(samples: [Sample]) -> Int {
   last = samples.last() else return 0
   earlier = samples[..samples.size - 1]
   distinct_times(earlier) + if any sample in earlier { sample.time == last.time } { 0 } else { 1 }
+}
+
+// Whether a window is in order and has `count` times that are clearly distinct: the first, and
+// others that follow a step of at least 1e-13 of the largest time, which is of an ordinary size.
+spec fn has_clear_times(window: [Sample], count: Int) -> Bool {
+  is_in_order(window)
+    and 1e-30 <= largest_time(window) <= 1e30
+    and times_apart(window.map(sample => sample.time), 1e-13 * largest_time(window)) >= count
+}
+
+spec fn largest_time(window: [Sample]) -> F64 {
+  if window.is_empty() { return 0.0 }
+  (first, last) = (window[0].time.abs(), window[window.size - 1].time.abs())
+  if first > last { first } else { last }
 }

@@ -53,6 +53,26 @@ test "samples may span the whole range of an F64" {
   expect found.value == 0.0 and is_near(found.slope, -1.0)
 }
 
+test "times that differ only in their last bit are enough for a slope" {
+  start = each(0.1, 1.8e9, 1e-100)
+  degree = each(1..8)
+  window = List.filled_by(degree + 1, i => Sample {
+    time: F64.from_bits(start.bits() + u64(i)),
+    value: F64(i % 3),
+  })
+
+  found = estimate(window, each(0, degree), degree)
+  expect found.slope is not none and (found.curvature is not none) == (degree >= 2)
+}
+
+test "a degree far above those that are proved still gets its rates" {
+  degree = each(20, 100)
+  step = each(0.1, 1e-9)
+  times = List.filled_by(degree + 2, i => F64(i / 10) + F64(i % 10) * step)
+  found = estimate(times.map(time => Sample { time, value: time.sin() }), each(0, 15), degree)
+  expect found.slope is not none and found.curvature is not none
+}
+
 test "a slope too steep for an F64 is left out" {
   found = estimate(samples([(0.0, 0.0), (1e-300, 1e300)]), 1, 1)
   expect found.slope is none and is_near(found.value, 1e300)

@@ -6,6 +6,8 @@
 // is largest, which is Leja's order, and keeps the polynomials apart however the times are spaced.
 // Modified Gram-Schmidt then makes them orthogonal, and subtracts each from the values in turn.
 
+part proofs/full_degree
+
 // The fitted polynomial at one of the points.
 pub data Solution {
   value: F64,
@@ -30,11 +32,22 @@ pub fn solve(times: [F64], values: [F64], at: Int, terms: Int) -> Solution {
 
   claim 1 <= result.terms <= terms
 
+  // Underflow can't cost a term, up to a quartic, if enough of the times stand apart.
+  claim if are_modest(times) and terms <= min(5, times_apart(times, least_step)) {
+    result.terms == terms
+  }
+
   // Measuring from one of the values keeps a large offset from costing the derivatives any digits.
   var residual = Curve { values: values.map(value => value - values[at]) }
   var newton = Curve { values: List.filled(times.size, 1.0) }
   var basis = List<BasisCurve>()
+  proof constant_has_survivors(times, newton.values, times.size)
   for term in 0..terms {
+    invariant basis.size == term
+    invariant if are_modest(times) and terms <= min(5, times_apart(times, least_step)) {
+      has_survivors(times, newton.values, max(term - 1, 0))
+    }
+
     if term > 0 and not newton.raise_degree(times, at) { break }
 
     var curve = copy newton
@@ -59,6 +72,12 @@ pub fn solve(times: [F64], values: [F64], at: Int, terms: Int) -> Solution {
 fn Curve.raise_degree(edit self, times: [F64], at: Int) -> Bool {
   require @values.size == times.size, 0 <= at < times.size
 
+  claim every degree in 0..4 {
+    if can_raise(times, old @values, degree) {
+      result and has_survivors(times, @values, degree + 1)
+    }
+  }
+
   root = times[@values.find_max_by(value => value.abs()) else panic("there is a point at `at`")]
   distance = times[at] - root
   @curvature = @curvature * distance + 2.0 * @slope
@@ -66,6 +85,7 @@ fn Curve.raise_degree(edit self, times: [F64], at: Int) -> Bool {
   for i, time in times { @values[i] *= time - root }
 
   largest = largest_magnitude(@values)
+  proof raising_leaves_survivors(times, old @values, root, @values, largest)
   if largest == 0.0 { return false }
 
   for edit value in @values { value /= largest }
@@ -93,10 +113,36 @@ fn Curve.dot(self, other: Curve) -> F64 {
 }
 
 pub fn largest_magnitude(numbers: [F64]) -> F64 {
+  claim is_largest_magnitude(result, numbers)
+
   var largest = 0.0
   for number in numbers {
     if number.abs() > largest { largest = number.abs() }
   }
 
   largest
+}
+
+// The rest of this file defines the words that claims use.
+
+pub const least_step = 9e-14
+
+pub spec fn are_modest(times: [F64]) -> Bool {
+  (every time in times { time.abs() <= 2.01 })
+    and every i in 1..times.size { times[i - 1] <= times[i] }
+}
+
+// Counts the first time, and each one that's at least `step` after the one before it.
+pub spec fn times_apart(times: [F64], step: F64) -> Int {
+  range_list(0, times.size).count(i => stands_apart(times, i, step))
+}
+
+pub spec fn stands_apart(times: [F64], i: Int, step: F64) -> Bool {
+  i == 0 or (0 < i < times.size and times[i] - times[i - 1] >= step)
+}
+
+pub spec fn is_largest_magnitude(largest: F64, numbers: [F64]) -> Bool {
+  largest >= 0.0
+    and (every number in numbers { not (number.abs() > largest) })
+    and (largest == 0.0 or any number in numbers { number.abs() == largest })
 }
