@@ -90,4 +90,6 @@ for a quadratic through 9 samples, and 20 µs through 1,001. Only one window is 
 - The numbers themselves. A polynomial of the chosen degree is reproduced, and noisy readings get
   the least-squares fit. That's compared with exact arithmetic, on even, repeated and bursty times:
   the error is no more than changing the inputs by one part in 10¹⁴ could cause.
+- Polynomials of degree 0 to 5 are also fed through `push`, `flush`, `declare_gap` and `smooth`, at
+  fractional and repeated times, with a new polynomial after each gap.
 - That a slope is given when there are enough distinct times, and that no result is a NaN.

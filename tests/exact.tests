@@ -3,48 +3,8 @@
 import big { Integer }
 import random
 import ../fit { Sample }
-
-fn whole(number: F64) -> Integer {
-  Integer.from_float(number) else panic("the number is finite")
-}
-
-fn ratio(top: Integer, bottom: Integer) -> F64 {
-  top.divide_to_float(bottom) else panic("the ratio fits in an F64")
-}
-
-fn total(numbers: [Integer]) -> Integer {
-  var sum = Integer.from_int(0)
-  for number in numbers { sum = sum.add(number) }
-  sum
-}
-
-fn dot(a: [Integer], b: [Integer]) -> Integer { total(List.filled_by(a.size, i => a[i].mul(b[i]))) }
-
-// The coefficient of the kth power is the readings times weights[k], over the denominator.
-data Filter { weights: List<List<Integer>>, denominator: Integer }
-
-// This is Bareiss's form of Gauss-Jordan elimination, whose divisions leave no remainder.
-fn exact_filter(powers: [List<Integer>]) -> Filter {
-  var rows = powers.map(row => powers.map(other => dot(row, other)) + row)
-  var denominator = Integer.from_int(1)
-  for k in 0..rows.size {
-    pivot = copy rows[k]
-    for i, edit row in rows {
-      if i == k { continue }
-      row = List.filled_by(row.size, j => {
-        crossed = row[j].mul(pivot[k]).sub(row[k].mul(pivot[j]))
-        (crossed.div_rem_floor(denominator) else panic("there are enough distinct times")).quotient
-      })
-    }
-
-    denominator = pivot[k]
-  }
-
-  Filter { weights: rows.map(row => copy row[powers.size..]), denominator }
-}
-
-fn powers_of(offsets: [Integer], terms: Size) -> List<List<Integer>> {
-  List.filled_by(terms, k => offsets.map(offset => offset.pow(k)))
+import ./textbook {
+  Filter, differentiate, dot, evaluate, exact_filter, powers_of, ratio, total, whole,
 }
 
 // "Up to rounding" means here that a result is no further off than it could be made by moving each
@@ -147,16 +107,6 @@ test "a polynomial is reproduced, up to rounding" (seed: u32) {
         and curvature.is_near(evaluate(differentiate(derivative), time), tolerance)
     }
   }
-}
-
-fn evaluate(coefficients: [F64], time: F64) -> F64 {
-  var sum = 0.0
-  for coefficient in reverse coefficients { sum = sum * time + coefficient }
-  sum
-}
-
-fn differentiate(coefficients: [F64]) -> List<F64> {
-  List.filled_by(max(coefficients.size - 1, 0), k => F64(k + 1) * coefficients[k + 1])
 }
 
 fn with_jagged_readings(times: [F64]) -> List<Sample> {
