@@ -76,10 +76,14 @@ for a quadratic through 9 samples, and 20 µs through 1,001. Only one window is 
 - `window_start`, `window_end` and `window_size` are the first time, the last time and the size of
   the window that an estimate was made from.
 - A window with no more distinct times than the degree gives no slope and no curvature.
-- Up to degree 4, a window with more clearly distinct times than the degree has its slope or its
-  curvature withheld only if the number that was worked out isn't finite. A time is clearly distinct
-  if it's at least 10⁻¹³ of the window's largest after the one before, and that largest is between
-  10⁻³⁰ and 10³⁰ in size.
+- A window with more clearly distinct times than the degree gets its slope and curvature, as far as
+  the degree has them. Times are clearly distinct if they're the window's first, or follow a step of
+  at least 10⁻¹³ of its largest time, which has to be from 10⁻³⁰ to 10³⁰ in size.
+  - For degrees 1 and 2 that's proved outright, if the window has at most 10,000 samples, its largest
+    time is at least 1 in size, and each reading is 0 or from 10⁻³⁰ up to that size. With seconds
+    since 1970, that covers readings of up to a billion. These are the proof's limits, not the fit's.
+  - Otherwise, up to degree 4, it's proved that a rate is withheld only if the number that was worked
+    out isn't finite.
 - A sample is answered as soon as the chosen number of later ones have come, or at a gap or a flush.
 - Options and samples are refused exactly when they're unusable: a limit above is broken, the degree
   or the delay is negative, or `max_step` isn't positive. A refused `push` changes nothing. The

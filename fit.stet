@@ -1,6 +1,7 @@
 // Turns one window of samples into the estimate for one of them.
 import ./least_squares {
-  are_modest, is_largest_magnitude, largest_magnitude, least_step, stands_apart, times_apart,
+  are_modest, are_within, is_largest_magnitude, largest_magnitude, least_step, stands_apart,
+  times_apart,
 }
 
 part proofs/scaling
@@ -56,6 +57,11 @@ pub fn estimate(window: [Sample], at: Int, degree: Int) -> Estimate {
       and (result.curvature is not none) == (degree >= 2 and worked_out.curvature.is_finite())
   }
 
+  // And a line or a parabola through numbers of an ordinary size always has its rates.
+  claim if 1 <= degree <= 2 and has_clear_times(window, degree + 1) and is_ordinary(window) {
+    result.slope is not none and (degree == 1 or result.curvature is not none)
+  }
+
   claim if result.slope is some(slope) { degree >= 1 and slope.is_finite() }
   claim if result.curvature is some(curvature) { degree >= 2 and curvature.is_finite() }
   claim if window.size > degree + 1 { result.scatter is not none }
@@ -85,19 +91,18 @@ fn fit_window(window: [Sample], at: Int, degree: Int) -> Fit {
   require 0 <= at < window.size, 0 <= degree < Int.max_value()
 
   claim if degree <= 4 and has_clear_times(window, degree + 1) { result.terms == degree + 1 }
+  claim if degree <= 2 and has_clear_times(window, degree + 1) and is_ordinary(window) {
+    result.slope.is_finite() and result.curvature.is_finite()
+  }
 
   times = scale_down(window.map(sample => sample.time))
   values = scale_down(window.map(sample => sample.value))
   terms = min(degree + 1, count_distinct_times(window))
-  prove if has_clear_times(window, degree + 1) {
-    terms == degree + 1
-      and are_modest(times.numbers)
-      and times_apart(times.numbers, least_step) >= terms
-  } by {
-    scaling_keeps_times_apart(window, times.numbers, F64(1).ldexp(times.exponent))
-  }
-
+  proof scaling_keeps_times_apart(window, times, degree + 1)
+  proof scaling_tames_values(window, times, values)
   solution = least_squares.solve(times.numbers, values.numbers, at, terms)
+  proof scaling_back_is_finite(solution.slope, values.exponent - times.exponent)
+  proof scaling_back_is_finite(solution.curvature, values.exponent - 2 * times.exponent)
   spare = window.size - solution.terms
 
   Fit {
@@ -133,19 +138,9 @@ type Scaled { numbers: List<F64>, exponent: Int }
 fn scale_down(take numbers: List<F64>) -> Scaled {
   claim result.numbers.size == old numbers.size
   claim -1101 <= result.exponent <= 1099  // So that exponents can be subtracted with no guard.
-
-  claim every i, number in old numbers {
-    identical(result.numbers[i], number / F64(1).ldexp(result.exponent))
-  }
-
-  claim every largest: F64 {
-    if is_largest_magnitude(largest, old numbers) and 1e-30 <= largest <= 1e30 {
-      F64(1).ldexp(result.exponent) <= largest <= 2.0 * F64(1).ldexp(result.exponent)
-    }
-  }
+  claim result.is_scaled_from(old numbers)
 
   exponent = largest_magnitude(numbers).frexp().1 - 1
-  proof unit_is_within_half(largest_magnitude(numbers))
   unit = F64(1).ldexp(exponent)
   for edit number in numbers { number /= unit }
   Scaled { numbers, exponent }
@@ -186,6 +181,13 @@ spec fn has_clear_times(window: [Sample], count: Int) -> Bool {
   is_in_order(window)
     and 1e-30 <= largest_time(window) <= 1e30
     and times_apart(window.map(sample => sample.time), 1e-13 * largest_time(window)) >= count
+}
+
+// These limits aren't the fit's. They keep its arithmetic under 1e60, where the prover can follow.
+spec fn is_ordinary(window: [Sample]) -> Bool {
+  window.size <= 10_000 and largest_time(window) >= 1.0 and every sample in window {
+    sample.value == 0.0 or 1e-30 <= sample.value.abs() <= largest_time(window)
+  }
 }
 
 spec fn largest_time(window: [Sample]) -> F64 {

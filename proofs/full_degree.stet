@@ -90,6 +90,7 @@ proof fn raising_one_degree(
   require every i in 0..times.size { identical(after[i], products[i] / largest) }
 
   claim largest > 0.0 and has_survivors(times, after, degree + 1)
+  claim 4.0 * least_value(degree + 1) <= largest <= 4.1
 
   prove every i in 0..times.size { (times[i] - root).abs() <= 4.03 }
   prove every i in 0..times.size { products[i].abs() <= 4.1 }
@@ -107,6 +108,23 @@ proof fn raising_one_degree(
   prove any value in after { value.abs() >= least_value(degree + 1) }
   prove every i in 0..times.size { largest > 0.0 or after[i].is_nan() }
   prove largest > 0.0
+  spec shrunk = products.map(product => product / 4.1)
+  prove every i in 0..times.size {
+    if before[i].abs() >= least_value(degree) and (times[i] - root).abs() >= near {
+      shrunk[i].abs() >= least_value(degree + 1)
+    }
+  } by {
+    far_point_survives(before[i], times[i] - root, 4.1, degree)
+  }
+
+  root_costs_one_survivor(times, before, shrunk, root, degree, times.size)
+  prove every i in 0..times.size {
+    if shrunk[i].abs() >= least_value(degree + 1) { largest >= 4.0 * least_value(degree + 1) }
+  } by {
+    cases degree
+  }
+
+  prove any value in shrunk { value.abs() >= least_value(degree + 1) }
   prove every i in 0..times.size { after[i].abs() <= 1.0 } by {
     quotient_is_small(products[i], largest)
   }

@@ -1,5 +1,14 @@
-// Why times that are clearly distinct still stand apart once they've been scaled down.
+// Why a window that has been scaled down is one that `solve`'s claims are about, and why its rates
+// are still finite when they've been scaled back.
 part of fit
+
+spec fn Scaled.is_scaled_from(self, numbers: [F64]) -> Bool {
+  @numbers.size == numbers.size
+    and (every i, number in numbers { identical(@numbers[i], number / F64(1).ldexp(@exponent)) })
+    and any largest: F64 {
+      is_largest_magnitude(largest, numbers) and @exponent == largest.frexp().1 - 1
+    }
+}
 
 proof fn unit_is_within_half(largest: F64) {
   spec exponent = largest.frexp().1 - 1
@@ -39,22 +48,45 @@ proof fn step_is_forward(earlier: F64, later: F64, largest: F64) {
   claim if later - earlier >= 1e-13 * largest { earlier < later }
 }
 
-proof fn scaling_keeps_times_apart(window: [Sample], scaled: [F64], unit: F64) {
+proof fn scaling_keeps_times_apart(window: [Sample], scaled: Scaled, count: Int) {
+  require scaled.is_scaled_from(window.map(sample => sample.time))
+
+  claim if has_clear_times(window, count) {
+    are_modest(scaled.numbers)
+      and times_apart(scaled.numbers, least_step) >= count
+      and distinct_times(window) >= count
+      and scaled.exponent == largest_time(window).frexp().1 - 1
+  }
+
+  if has_clear_times(window, count) {
+    spec times = window.map(sample => sample.time)
+    spec largest = largest_time(window)
+    prove every time in times { -largest <= time <= largest }
+    prove is_largest_magnitude(largest, times)
+    prove every other: F64 {
+      if is_largest_magnitude(other, times) { identical(other, largest) }
+    }
+
+    prove scaled.exponent == largest.frexp().1 - 1
+    unit_is_within_half(largest)
+    dividing_keeps_times_apart(window, scaled.numbers, F64(1).ldexp(scaled.exponent))
+  }
+}
+
+proof fn dividing_keeps_times_apart(window: [Sample], scaled: [F64], unit: F64) {
   spec times = window.map(sample => sample.time)
   spec largest = largest_time(window)
 
-  require is_in_order(window), 1e-30 <= largest <= 1e30, scaled.size == window.size
-  require if is_largest_magnitude(largest, times) { unit <= largest <= 2.0 * unit }
+  require is_in_order(window), 1e-30 <= largest <= 1e30, unit <= largest <= 2.0 * unit
+  require scaled.size == window.size
   require every i in 0..window.size { identical(scaled[i], times[i] / unit) }
 
   claim are_modest(scaled)
-    and times_apart(scaled, least_step) >= times_apart(times, 1e-13 * largest)
-
+  claim times_apart(scaled, least_step) >= times_apart(times, 1e-13 * largest)
   claim distinct_times(window) >= times_apart(times, 1e-13 * largest)
 
   prove every time in times { -largest <= time <= largest }
   clear_times_are_distinct(window, times, largest, window.size)
-  prove is_largest_magnitude(largest, times)
   prove every i in 0..times.size { scaled[i].abs() <= 2.01 } by {
     scaling_keeps_step(times[i], times[i], largest, unit)
   }
@@ -83,4 +115,69 @@ proof fn scaling_keeps_step(earlier: F64, later: F64, largest: F64, unit: F64) {
       cases later >= 0.0
     }
   }
+}
+
+proof fn scaling_tames_values(window: [Sample], times: Scaled, values: Scaled) {
+  spec readings = window.map(sample => sample.value)
+  spec is_covered = is_ordinary(window)
+    and largest_time(window) <= 1e30
+    and times.exponent == largest_time(window).frexp().1 - 1
+
+  require values.is_scaled_from(readings)
+
+  claim if is_covered {
+    are_within(values.numbers, 2.01)
+      and -101 <= values.exponent <= times.exponent
+      and 0 <= times.exponent <= 101
+  }
+
+  prove every largest: F64 {
+    if is_covered
+        and is_largest_magnitude(largest, readings)
+        and values.exponent == largest.frexp().1 - 1 {
+      are_within(values.numbers, 2.01)
+        and -101 <= values.exponent <= times.exponent
+        and 0 <= times.exponent <= 101
+    }
+  } by {
+    exponents_are_in_order(largest, largest_time(window))
+    prove every i, reading in readings { values.numbers[i].abs() <= 2.01 } by {
+      scaled_is_small(reading, largest)
+    }
+  }
+}
+
+proof fn exponents_are_in_order(reading: F64, time: F64) {
+  require reading == 0.0 or 1e-30 <= reading <= time, 1.0 <= time <= 1e30
+
+  claim -100 <= reading.frexp().1 <= time.frexp().1 and 1 <= time.frexp().1 <= 102
+}
+
+proof fn scaled_is_small(number: F64, largest: F64) {
+  require number.abs() <= largest, largest == 0.0 or 1e-30 <= largest <= 1e30
+
+  spec unit = F64(1).ldexp(largest.frexp().1 - 1)
+
+  claim (number / unit).abs() <= 2.01
+
+  unit_is_within_half(largest)
+  if largest == 0.0 { prove unit == 0.5 } else { scaling_keeps_step(number, number, largest, unit) }
+}
+
+proof fn scaling_back_is_finite(rate: F64, exponent: Int) {
+  require -10_000 <= exponent <= 10_000
+
+  claim if rate.abs() <= 2e59 and -400 <= exponent <= 0 { rate.ldexp(exponent).is_finite() }
+
+  if rate.abs() <= 2e59 and -400 <= exponent <= 0 {
+    prove identical(rate.ldexp(exponent), rate * F64(1).ldexp(exponent))
+    prove 0.0 <= F64(1).ldexp(exponent) <= 1.0
+    shrinking_is_finite(rate, F64(1).ldexp(exponent))
+  }
+}
+
+proof fn shrinking_is_finite(rate: F64, factor: F64) {
+  require rate.abs() <= 2e59, 0.0 <= factor <= 1.0
+
+  claim (rate * factor).is_finite()
 }
