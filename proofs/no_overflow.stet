@@ -297,7 +297,6 @@ proof fn subtracting(
     values * other_values,
     length,
   )
-  prove found.abs() <= multiple
   prove every i in 0..size {
     (curve.values[i] - found * other.curve.values[i]).abs()
       <= 1.01 * (values + multiple * other_values)
@@ -336,8 +335,6 @@ proof fn difference_is_bounded(x: F64, m: F64, y: F64, most_x: F64, most_m: F64,
   require 1.0 <= most_x <= 1e42, 1.0 <= most_m <= 3e17, 1.0 <= most_y <= 1e42
 
   claim (x - m * y).abs() <= 1.01 * (most_x + most_m * most_y)
-
-  product_is_bounded(m, y, most_m, most_y)
 }
 
 proof fn products_add_up(a: [F64], b: [F64], n: Int, most: F64) {

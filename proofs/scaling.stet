@@ -59,13 +59,7 @@ proof fn scaling_keeps_times_apart(window: [Sample], scaled: Scaled, count: Int)
   }
 
   if has_clear_times(window, count) {
-    spec times = window.map(sample => sample.time)
     spec largest = largest_time(window)
-    prove every time in times { -largest <= time <= largest }
-    prove is_largest_magnitude(largest, times)
-    prove every other: F64 {
-      if is_largest_magnitude(other, times) { identical(other, largest) }
-    }
 
     prove scaled.exponent == largest.frexp().1 - 1
     unit_is_within_half(largest)
@@ -85,7 +79,6 @@ proof fn dividing_keeps_times_apart(window: [Sample], scaled: [F64], unit: F64) 
   claim times_apart(scaled, least_step) >= times_apart(times, 1e-13 * largest)
   claim distinct_times(window) >= times_apart(times, 1e-13 * largest)
 
-  prove every time in times { -largest <= time <= largest }
   clear_times_are_distinct(window, times, largest, window.size)
   prove every i in 0..times.size { scaled[i].abs() <= 2.01 } by {
     scaling_keeps_step(times[i], times[i], largest, unit)
@@ -168,16 +161,4 @@ proof fn scaling_back_is_finite(rate: F64, exponent: Int) {
   require -10_000 <= exponent <= 10_000
 
   claim if rate.abs() <= 2e59 and -400 <= exponent <= 0 { rate.ldexp(exponent).is_finite() }
-
-  if rate.abs() <= 2e59 and -400 <= exponent <= 0 {
-    prove identical(rate.ldexp(exponent), rate * F64(1).ldexp(exponent))
-    prove 0.0 <= F64(1).ldexp(exponent) <= 1.0
-    shrinking_is_finite(rate, F64(1).ldexp(exponent))
-  }
-}
-
-proof fn shrinking_is_finite(rate: F64, factor: F64) {
-  require rate.abs() <= 2e59, 0.0 <= factor <= 1.0
-
-  claim (rate * factor).is_finite()
 }
