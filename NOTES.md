@@ -19,6 +19,9 @@
 4. I am never given a slope from a window with too few distinct times to determine it.
 5. A result never comes later than the delay that I chose.
 6. A sample that is refused changes nothing.
+7. With enough distinct times, I do get the rates that my degree has, within an F64's limits below.
+8. A result tells me truly which samples were fitted, and they are the ones that my options call for.
+9. No call panics, whatever I pass it.
 
 ## Other rules
 - With too few distinct times, the smoothed value is the mean of the readings at the sample's own

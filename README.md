@@ -75,15 +75,17 @@ for a quadratic through 9 samples, and 20 µs through 1,001. Only one window is 
   estimate's `window_start` and `window_end` are on opposite sides of a gap.
 - `window_start`, `window_end` and `window_size` are the first time, the last time and the size of
   the window that an estimate was made from.
-- A window with no more distinct times than the degree gives no slope and no curvature.
+- A window with no more distinct times than the degree gives no slope and no curvature. A rate that
+  is given is finite.
 - A window with more clearly distinct times than the degree gets its slope and curvature, as far as
   the degree has them. Times are clearly distinct if they're the window's first, or follow a step of
   at least 10⁻¹³ of its largest time, which has to be from 10⁻³⁰ to 10³⁰ in size.
-  - For degrees 1 and 2 that's proved outright, if the window has at most 10,000 samples, its largest
+  These limits and the next are the proof's, and not the fit's.
+  - For degrees 1 and 2 it's proved outright, if the window has at most 10,000 samples, its largest
     time is at least 1 in size, and each reading is 0 or from 10⁻³⁰ up to that size. With seconds
-    since 1970, that covers readings of up to a billion. These are the proof's limits, not the fit's.
-  - Otherwise, up to degree 4, it's proved that a rate is withheld only if the number that was worked
-    out isn't finite.
+    since 1970, that covers readings of up to a billion.
+  - Otherwise, up to degree 4, it's only proved that a rate is withheld just when the number that
+    was worked out isn't finite. Above degree 4 it isn't proved.
 - A sample is answered as soon as the chosen number of later ones have come, or at a gap or a flush.
 - Options and samples are refused exactly when they're unusable: a limit above is broken, the degree
   or the delay is negative, or `max_step` isn't positive. A refused `push` changes nothing. The
@@ -96,4 +98,7 @@ for a quadratic through 9 samples, and 20 µs through 1,001. Only one window is 
   the error is no more than changing the inputs by one part in 10¹⁴ could cause.
 - Polynomials of degree 0 to 5 are also fed through `push`, `flush`, `declare_gap` and `smooth`, at
   fractional and repeated times, with a new polynomial after each gap.
-- That a slope is given when there are enough distinct times, and that no result is a NaN.
+- That every sample of the window counts in those numbers. The proofs say which samples and which
+  degree the arithmetic is given, and not that its answer is the best fit to them.
+- That a slope is given outside the limits above, up to degree 100 and for times one bit apart, and
+  that no value or scatter is a NaN.
