@@ -149,3 +149,15 @@ test "a degree that no window could reach gives no slope" {
   var smoother = Smoother.new(options)
   expect smoother.feed([1.0, 2.0, 3.0]).all(found => found.slope is none)
 }
+
+test "a polynomial is reproduced in a burst, though a reading long after it is enormous" {
+  (degree, late) = each((2, 1e9), (3, 1e6))
+  times = [0.0, 1.0, 2.0, 3.0, 4.0, late]
+  samples = times.map(time => Sample { time, value: time.powi(degree) })
+  found = smooth(samples, Options { window: 7, degree, delay: :centered })[2]
+  expect found.window_end == late
+  expect found.value.is_near(if degree == 2 { 4.0 } else { 8.0 }, 1e-12)
+  expect found.slope is some(slope) and slope.is_near(if degree == 2 { 4.0 } else { 12.0 }, 1e-12)
+  expect found.curvature is some(curvature)
+    and curvature.is_near(if degree == 2 { 2.0 } else { 12.0 }, 1e-12)
+}
