@@ -8,8 +8,32 @@ import ./textbook {
 }
 
 // "Up to rounding" means here that a result is no further off than it could be made by moving each
-// reading by one part in this many of the largest, and each step in time by one part of itself.
+// reading by its `rounding`, and each step in time by one part in this many of itself.
 const parts = 100_000_000_000_000
+
+// No reading may move by more than one part of the largest. Where the fit is made of far smaller
+// numbers, it has to keep their digits down to the noise, or a distant reading could excuse any
+// answer.
+fn rounding(size: F64, largest: F64, scatter: F64) -> F64 {
+  min(largest / F64(parts), 1e-12 * (size + scatter) + 1e-28 * largest)
+}
+
+// The size of the fit at each sample, as a sum of weighted readings in which nothing cancels.
+fn sizes_of_fit(filter: Filter, powers: [List<Integer>], readings: [Integer]) -> List<F64> {
+  List.filled_by(readings.size, i => {
+    shares = List.filled_by(readings.size, j => {
+      dot(filter.weights.map(row => row[j]), powers.map(row => row[i])).mul(readings[j]).abs()
+    })
+
+    ratio(total(shares), filter.denominator)
+  })
+}
+
+// How far the kth coefficient moves, in all, as each reading is moved by so much.
+fn effect_of_readings(filter: Filter, moves: [F64], k: Size) -> F64 {
+  gains = filter.weights[k].map(weight => ratio(weight.abs(), filter.denominator))
+  List.filled_by(moves.size, i => gains[i] * moves[i]).sum()
+}
 
 // How far the kth coefficient moves, in all, as each step in time is stretched by one part.
 fn effect_of_steps(offsets: [Integer], readings: [Integer], at: Int, terms: Size, k: Size) -> F64 {
@@ -31,29 +55,32 @@ fn expect_exact_fit(window: [Sample], at: Int, degree: Size) {
   offsets = window.map(sample => whole(sample.time).sub(whole(window[at].time)))
   readings = window.map(sample => whole(sample.value))
   powers = powers_of(offsets, terms)
-  Filter { weights, denominator } = exact_filter(powers)
+  filter = exact_filter(powers)
+  Filter { weights, denominator } = filter
   coefficients = weights.map(row => dot(row, readings))
-  nudge = largest_reading(window) / F64(parts)
+  largest = largest_reading(window)
+  misses = List.filled_by(window.size, i => {
+    readings[i].mul(denominator).sub(dot(coefficients, powers.map(row => row[i])))
+  })
+
+  spare = max(window.size - terms, 1)  // With none to spare, nothing is missed.
+  scatter = ratio(dot(misses, misses), denominator.pow(2).mul_int(spare)).sqrt()
 
   for k, result in [some(found.value), found.slope, found.curvature.map(rate => rate / 2.0)] {
     expect (result is not none) == (k == 0 or k <= degree < terms)
     number = result else continue
     error = (number - ratio(coefficients[k], denominator)).abs()
-    allowed = nudge * ratio(total(weights[k].map(weight => weight.abs())), denominator)
+    own = window.map(sample => rounding(sample.value.abs(), largest, scatter))
+    if error <= effect_of_readings(filter, own, k) { continue }
 
-    // The steps' effect is slow to work out, and only matters where huge terms cancel.
-    expect error <= allowed or error <= allowed + effect_of_steps(offsets, readings, at, terms, k)
+    // The rest is slow to work out, and only matters where huge terms cancel.
+    moves = sizes_of_fit(filter, powers, readings).map(size => rounding(size, largest, scatter))
+    expect error
+      <= effect_of_readings(filter, moves, k) + effect_of_steps(offsets, readings, at, terms, k)
   }
 
   expect (found.scatter is not none) == (window.size > terms)
-  if found.scatter is some(scatter) {
-    misses = List.filled_by(window.size, i => {
-      readings[i].mul(denominator).sub(dot(coefficients, powers.map(row => row[i])))
-    })
-
-    variance = ratio(dot(misses, misses), denominator.pow(2).mul_int(window.size - terms))
-    expect scatter.is_near(variance.sqrt(), nudge)
-  }
+  if found.scatter is some(number) { expect number.is_near(scatter, largest / F64(parts)) }
 }
 
 fn largest_reading(window: [Sample]) -> F64 {
@@ -109,6 +136,25 @@ test "a polynomial is reproduced, up to rounding" (seed: u32) {
   }
 }
 
+// Beside a long pause, a polynomial's readings differ in size by many orders of magnitude.
+test "a polynomial gets the exact fit however it's timed, with or without noise" (
+  seed: u32,
+  timing: Timing,
+  is_noisy: Bool,
+) {
+  var rng = random.new(seed)
+  degree = rng.below(6)
+  coefficients = List.filled_by(degree + 1, _ => F64(rng.between(-9, 9)))
+  times = draw_times(edit rng, timing, 1 + rng.below(12))
+  origin = times[rng.below(times.size)]
+  window = times.map(time => {
+    noise = if is_noisy { F64(rng.between(-9, 9)) } else { 0.0 }
+    Sample { time, value: evaluate(coefficients, time - origin) + noise }
+  })
+
+  expect_exact_fit(window, rng.below(window.size), degree)
+}
+
 fn with_jagged_readings(times: [F64]) -> List<Sample> {
   List.filled_by(times.size, i => Sample { time: times[i], value: F64(i * i * 37 % 11) })
 }
@@ -135,6 +181,13 @@ test "samples may be midway between two bursts" {
 
   pair = [-9.0, -5.0, -4.0, 0.0, 1e12, 1e12 + 1.0] + [1.0, 4.0, 6.0, 9.0, 14.0].map(t => 2e12 + t)
   expect_exact_fit(with_jagged_readings(pair), 4, 3)
+}
+
+// The distant readings' weights cancel at the middle of the burst, but not at its neighbors.
+test "a sample may be at the very middle of a burst of small readings" {
+  times = [900.0, 1e3, 2e3, 1.002e6, 1.012e6].map(t => t - 1.000001012e12) + [0.0, 10.0, 20.0]
+  parabola = times.map(time => Sample { time, value: evaluate([-8.0, -9.0, 5.0], time - 20.0) })
+  expect_exact_fit(parabola, each(5..8), 2)
 }
 
 test "a high degree or a long window stays accurate" {
