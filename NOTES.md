@@ -31,5 +31,5 @@
   may go quiet flushes by itself.
 - A slope or a curvature is none if working it out overflows an F64. A value or a scatter that is
   itself too large for an F64, which takes readings near 1e308, is infinite.
-- Times that differ by less than about 1e-308 of the window's largest time lose accuracy, and in the
-  end count as one.
+- Times that differ by less than about 1e-290 of the window's largest time may lose accuracy, and in
+  the end count as one.

@@ -62,8 +62,8 @@ The last sample is alone after a gap, so it has no speed. demo/main.stet is a lo
 | `window_start`, `window_end`, `window_size` | The samples that were fitted. |
 
 At the start, and after a gap, the window is still filling, so the first estimates are noisier and
-may have no slope. Each estimate takes time in proportion to window × (degree + 1)²: about 0.3 µs
-for a quadratic through 9 samples, and 20 µs through 1,001. Only one window is kept in memory.
+may have no slope. Each estimate takes time in proportion to window × (degree + 1)²: about 0.5 µs
+for a quadratic through 9 samples, and 35 µs through 1,001. Only one window is kept in memory.
 
 ## What's proved
 - After any calls and then a flush, each accepted sample has exactly one estimate, in order, with
@@ -95,7 +95,10 @@ for a quadratic through 9 samples, and 20 µs through 1,001. Only one window is 
 ## What's only tested
 - The numbers themselves. A polynomial of the chosen degree is reproduced, and noisy readings get
   the least-squares fit. That's compared with exact arithmetic, on even, repeated and bursty times:
-  the error is no more than changing the inputs by one part in 10¹⁴ could cause.
+  the error is no more than moving each reading by 10⁻¹⁴ of the window's largest, and each step by
+  10⁻¹⁴ of itself, could cause.
+- Small readings keep about 12 digits beside far larger ones, as in a burst before a long pause,
+  down to the scatter or to 10⁻²⁸ of the largest reading.
 - Polynomials of degree 0 to 5 are also fed through `push`, `flush`, `declare_gap` and `smooth`, at
   fractional and repeated times, with a new polynomial after each gap.
 - That every sample of the window counts in those numbers. The proofs say which samples and which

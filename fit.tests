@@ -73,6 +73,21 @@ test "a degree far above those that are proved still gets its rates" {
   expect found.slope is not none and found.curvature is not none
 }
 
+// A polynomial with a root at each of these zeros is too small for an F64 in the rest of the burst.
+test "a fit passes through a tight burst of many zeros and a one" {
+  (count, step) = (each(24..36), each(1e-11, 1e-12, 1e-13))
+  burst = List.filled_by(count, i => (F64(i) * step, if i == 5 { 1.0 } else { 0.0 }))
+  window = samples(burst + [(1.0, 0.0), (2.0, 0.0), (3.0, 0.0), (4.0, 3.0)])
+  for at in 0..window.size {
+    expect estimate(window, at, window.size - 1).value.is_near(window[at].value, 1e-14)
+  }
+
+  // The distant samples barely matter within the burst.
+  alone = estimate(window[..count], count / 2, count - 1).slope else panic("the times are distinct")
+  expect estimate(window, count / 2, window.size - 1).slope is some(slope)
+    and slope.is_near(alone, 1e-9 * alone.abs())
+}
+
 test "a slope too steep for an F64 is left out" {
   found = estimate(samples([(0.0, 0.0), (1e-300, 1e300)]), 1, 1)
   expect found.slope is none and is_near(found.value, 1e300)

@@ -23,11 +23,18 @@ spec fn Curve.without_part_along(self, other: BasisCurve) -> Curve {
 
   claim result.values.size == @values.size
 
-  multiple = @multiple_of(other)
+  @minus(@multiple_of(other), other.curve)
+}
+
+spec fn Curve.minus(self, multiple: F64, other: Curve) -> Curve {
+  require @values.size == other.values.size
+
+  claim result.values.size == @values.size
+
   Curve {
-    values: range_list(0, @values.size).map(i => @values[i] - multiple * other.curve.values[i]),
-    slope: @slope - multiple * other.curve.slope,
-    curvature: @curvature - multiple * other.curve.curvature,
+    values: range_list(0, @values.size).map(i => @values[i] - multiple * other.values[i]),
+    slope: @slope - multiple * other.slope,
+    curvature: @curvature - multiple * other.curvature,
   }
 }
 
@@ -41,7 +48,9 @@ spec fn Curve.without_parts_along(self, basis: [BasisCurve]) -> Curve {
 }
 
 spec fn fits(basis: [BasisCurve], size: Int) -> Bool {
-  every member in basis { member.curve.values.size == size }
+  every member in basis {
+    member.curve.values.size == size and 0 <= member.anchor < size
+  }
 }
 
 spec fn Curve.has_rates_within(self, bound: F64) -> Bool {
@@ -61,44 +70,60 @@ spec fn Curve.is_newton(self, degree: Int) -> Bool {
     and any value in @values { value.abs() >= 0.99 }
 }
 
-// Whether the roots are kept, and there's a new one where the polynomial was largest.
-spec fn adds_a_root(before: [F64], after: [F64]) -> Bool {
-  before.size == after.size
-    and (every i in 0..before.size {
-      if before[i] == 0.0 { after[i] == 0.0 }
-    })
-    and any i in 0..before.size { before[i].abs() >= 0.99 and after[i] == 0.0 }
+// Whether the roots are kept, and there's a new one at `point`.
+spec fn adds_a_root(before: [F64], after: [F64], point: Int) -> Bool {
+  0 <= point < before.size == after.size and after[point] == 0.0 and every i in 0..before.size {
+    if before[i] == 0.0 { after[i] == 0.0 }
+  }
+}
+
+// What's known of the values once so many terms of the rough fit have been subtracted.
+spec fn Curve.is_rough(self, terms: Int) -> Bool {
+  match terms {
+    0 => @is_within(3.0, 0.0)
+    1 => @is_within(150.0, 1.0)
+    2 => @is_within(300.0, 1e16)
+    else => @is_within(600.0, 3e44)
+  }
 }
 
 spec fn BasisCurve.is_bounded(self, values: F64, rates: F64, least_squared_length: F64) -> Bool {
   @curve.is_within(values, rates) and least_squared_length <= @squared_length <= 1e20
 }
 
-// What's known of the first three basis curves, and of the Newton polynomial that the last came
-// from.
-spec fn is_sound(basis: [BasisCurve], newton: Curve) -> Bool {
-  size = newton.values.size
+// What's known of the first three basis curves.
+spec fn is_bounded(basis: [BasisCurve], size: Int) -> Bool {
   fits(basis, size)
     and 1 <= size <= 10_000
     and basis.size <= 3
-    and (if basis.size <= 1 { newton.is_constant() })
     and (if basis.size >= 1 {
       basis[0].curve.is_constant() and basis[0].is_bounded(1.0, 0.0, 0.99 * F64(size))
     })
     and (if basis.size >= 2 { basis[1].is_bounded(2.1, 2.7e13, 0.2) })
+    and (if basis.size == 3 {
+      values = basis[2].curve.values
+      basis[2].is_bounded(5.1e5, 4.1e41, 0.039)
+        and identical(basis[2].squared_length, sum_of_products(values, values, size))
+    })
+}
+
+// The same, with what's known of the Newton polynomial that the last came from.
+spec fn is_sound(basis: [BasisCurve], newton: Curve) -> Bool {
+  is_bounded(basis, newton.values.size)
+    and (if basis.size <= 1 { newton.is_constant() })
     and (if basis.size == 2 {
       newton.is_newton(1)
+        and newton.values[basis[1].anchor].abs() >= 0.99
         and (any value in newton.values { value == 0.0 })
         and identical(basis[1].curve, newton.without_part_along(basis[0]))
     })
-    and (if basis.size == 3 { basis[2].is_bounded(5.1e5, 4.1e41, 0.039) })
 }
 
 proof fn raising_stays_bounded(
   times: [F64],
   at: Int,
   before: Curve,
-  root: F64,
+  point: Int,
   products: [F64],
   largest: F64,
   after: Curve,
@@ -106,7 +131,10 @@ proof fn raising_stays_bounded(
 ) {
   require 0 <= degree < 2, can_raise(times, before.values, degree), before.is_newton(degree)
   require 0 <= at < times.size, times.size == products.size == after.values.size
-  require any i in 0..times.size { identical(times[i], root) and before.values[i].abs() >= 0.99 }
+  require 0 <= point < times.size
+
+  spec root = times[point]
+
   require every i in 0..times.size { identical(products[i], before.values[i] * (times[i] - root)) }
   require is_largest_magnitude(largest, products)
   require every i in 0..times.size { identical(after.values[i], products[i] / largest) }
@@ -116,14 +144,18 @@ proof fn raising_stays_bounded(
     (before.curvature * (times[at] - root) + 2.0 * before.slope) / largest,
   )
 
-  claim after.is_newton(degree + 1) and adds_a_root(before.values, after.values)
+  claim after.is_newton(degree + 1) and adds_a_root(before.values, after.values, point)
 
   prove root.abs() <= 2.01
 
   raising_one_degree(times, before.values, root, products, largest, after.values, degree)
   prove 4.0 * least_value(degree + 1) <= largest <= 4.1
   prove (times[at] - root).abs() <= 4.03
-  prove after.has_rates_within(if degree == 0 { 2.6e13 } else { 4e41 }) by { cases degree }
+  prove after.has_rates_within(if degree == 0 { 2.6e13 } else { 4e41 }) by {
+    spec (slope, curvature, distance) = (before.slope, before.curvature, times[at] - root)
+    rates_grow(before.values[at], slope, curvature, distance, largest, degree)
+  }
+
   prove every i in 0..times.size {
     if products[i].abs() == largest { after.values[i].abs() >= 0.99 }
   } by {
@@ -136,6 +168,24 @@ proof fn raising_stays_bounded(
   } by {
     root_is_zero(before.values[i], times[i], root, largest)
   }
+}
+
+proof fn rates_grow(
+  value: F64,
+  slope: F64,
+  curvature: F64,
+  distance: F64,
+  largest: F64,
+  degree: Int,
+) {
+  spec before = if degree == 0 { 0.0 } else { 2.6e13 }
+  spec after = if degree == 0 { 2.6e13 } else { 4e41 }
+
+  require 0 <= degree < 2, 4.0 * least_value(degree + 1) <= largest <= 4.1, distance.abs() <= 4.03
+  require value.abs() <= 1.0, slope.abs() <= before, curvature.abs() <= before
+
+  claim ((slope * distance + value) / largest).abs() <= after by { cases degree }
+  claim ((curvature * distance + 2.0 * slope) / largest).abs() <= after by { cases degree }
 }
 
 proof fn peak_is_one(product: F64, largest: F64) {
@@ -156,9 +206,11 @@ proof fn basis_stays_sound(basis: [BasisCurve], previous: Curve, newton: Curve, 
   require if basis.is_empty() {
     newton.is_constant()
   } else {
-    newton.is_newton(basis.size) and adds_a_root(previous.values, newton.values)
+    newton.is_newton(basis.size)
+      and adds_a_root(previous.values, newton.values, basis[basis.size - 1].anchor)
   }
 
+  require 0 <= next.anchor < newton.values.size, newton.values[next.anchor].abs() >= 0.99
   require identical(next.curve, newton.without_parts_along(basis))
   require identical(
     next.squared_length,
@@ -196,31 +248,37 @@ proof fn basis_stays_sound(basis: [BasisCurve], previous: Curve, newton: Curve, 
   }
 }
 
-proof fn rates_stay_finite(readings: Curve, basis: [BasisCurve], newton: Curve) {
-  require is_sound(basis, newton), basis.size >= 1
-  require readings.values.size == newton.values.size, readings.is_within(4.03, 0.0)
+proof fn rates_stay_finite(readings: Curve, basis: [BasisCurve]) {
+  require is_bounded(basis, readings.values.size), basis.size >= 1
+  require readings.is_within(600.0, 3e44)
 
   claim readings.without_parts_along(basis).has_rates_within(2e59) by {
     unfold readings.without_parts_along(basis) 4
   }
 
-  subtracting_constant(readings, basis[0], 4.03, 0.0)
+  subtracting_constant(readings, basis[0], 600.0, 3e44)
   if basis.size >= 2 {
     spec first = readings.without_part_along(basis[0])
-    subtracting(first, basis[1], 8.5, 1.0, 2.1, 2.7e13, 0.2, 9.5e5)
+    subtracting(first, basis[1], 1300.0, 3.1e44, 2.1, 2.7e13, 0.2, 1.5e8)
     if basis.size == 3 {
-      subtracting(
-        first.without_part_along(basis[1]),
-        basis[2],
-        2.1e6,
-        1e20,
-        5.1e5,
-        4.1e41,
-        0.039,
-        2.9e17,
-      )
+      spec second = first.without_part_along(basis[1])
+
+      // A basis curve with a large value has a large length to divide by.
+      if are_within(basis[2].curve.values, 300.0) {
+        subtracting(second, basis[2], 3.2e8, 3.2e44, 300.0, 4.1e41, 0.039, 2.6e16)
+      } else {
+        squares_add_up(basis[2].curve.values, readings.values.size, 5.1e5, 300.0)
+        subtracting(second, basis[2], 3.2e8, 3.2e44, 5.1e5, 4.1e41, 8e4, 2.6e16)
+      }
     }
   }
+}
+
+proof fn rough_fit_stays_bounded(rest: Curve, multiple: F64, newton: Curve, term: Int) {
+  require 0 <= term < 3, rest.values.size == newton.values.size
+  require rest.is_rough(term), newton.is_newton(term), multiple.abs() <= 130.0
+
+  claim rest.minus(multiple, newton).is_rough(term + 1) by { cases term }
 }
 
 proof fn subtracting_constant(curve: Curve, constant: BasisCurve, values: F64, rates: F64) {
@@ -228,7 +286,7 @@ proof fn subtracting_constant(curve: Curve, constant: BasisCurve, values: F64, r
 
   require 1 <= size <= 10_000, size == constant.curve.values.size
   require constant.curve.is_constant(), 0.99 * F64(size) <= constant.squared_length <= 1e20
-  require 1.0 <= values <= 5.0, 0.0 <= rates <= 1e50, curve.is_within(values, rates)
+  require 1.0 <= values <= 600.0, 0.0 <= rates <= 1e50, curve.is_within(values, rates)
 
   claim curve.multiple_of(constant).abs() <= 1.05 * values
   claim curve.without_part_along(constant).is_within(2.09 * values, 1.001 * rates + 0.5)
@@ -252,7 +310,7 @@ proof fn subtracting_constant(curve: Curve, constant: BasisCurve, values: F64, r
 }
 
 proof fn mean_is_bounded(sum: F64, length: F64, size: F64, values: F64) {
-  require 1.0 <= size <= 1e4, 1.0 <= values <= 5.0, 0.99 * size <= length <= 1e20
+  require 1.0 <= size <= 1e4, 1.0 <= values <= 600.0, 0.99 * size <= length <= 1e20
   require sum.abs() <= size * 1.01 * (1.001 * values)
 
   claim (sum / length).abs() <= 1.05 * values
@@ -272,11 +330,12 @@ proof fn subtracting(
 
   require size <= 10_000, size == other.curve.values.size
   require curve.is_within(values, rates), other.is_bounded(other_values, other_rates, length)
-  require 1.0 <= values <= 1e7,
+  require 1.0 <= values <= 4e8,
     1.0 <= other_values <= 1e6,
-    1.0 <= rates <= 1e42,
+    1.0 <= rates <= 1e45,
     1.0 <= other_rates <= 1e42
-  require 0.01 <= length <= 1.0, 1.03e4 * (values * other_values) / length <= multiple <= 3e17
+  require 0.01 <= length <= 1e5, 1.03e4 * (values * other_values) / length <= multiple
+  require 1.0 <= multiple <= 3e17
 
   claim curve.multiple_of(other).abs() <= multiple
   claim curve.without_part_along(other)
@@ -322,7 +381,7 @@ proof fn product_is_bounded(x: F64, y: F64, most_x: F64, most_y: F64) {
 }
 
 proof fn quotient_is_bounded(sum: F64, length: F64, size: F64, most: F64, least: F64) {
-  require 0.0 <= size <= 1e4, 0.9 <= most <= 2e13, 0.01 <= least <= 1.0, least <= length <= 1e20
+  require 0.0 <= size <= 1e4, 0.9 <= most <= 5e14, 0.01 <= least <= 1e5, least <= length <= 1e20
   require sum.abs() <= size * 1.01 * (1.001 * most)
 
   claim (sum / length).abs() <= 1.03e4 * most / least
@@ -332,13 +391,13 @@ proof fn quotient_is_bounded(sum: F64, length: F64, size: F64, most: F64, least:
 
 proof fn difference_is_bounded(x: F64, m: F64, y: F64, most_x: F64, most_m: F64, most_y: F64) {
   require x.abs() <= most_x, m.abs() <= most_m, y.abs() <= most_y
-  require 1.0 <= most_x <= 1e42, 1.0 <= most_m <= 3e17, 1.0 <= most_y <= 1e42
+  require 1.0 <= most_x <= 1e45, 1.0 <= most_m <= 3e17, 1.0 <= most_y <= 1e42
 
   claim (x - m * y).abs() <= 1.01 * (most_x + most_m * most_y)
 }
 
 proof fn products_add_up(a: [F64], b: [F64], n: Int, most: F64) {
-  require 0 <= n <= a.size == b.size, n <= 10_000, 0.9 <= most <= 1e14
+  require 0 <= n <= a.size == b.size, n <= 10_000, 0.9 <= most <= 1e15
   require every i in 0..a.size { (a[i] * b[i]).abs() <= most }
 
   claim sum_of_products(a, b, n).abs() <= F64(n) * 1.01 * most
@@ -350,7 +409,7 @@ proof fn products_add_up(a: [F64], b: [F64], n: Int, most: F64) {
 }
 
 proof fn sum_grows_slowly(sum: F64, product: F64, n: Int, most: F64) {
-  require 1 <= n <= 10_000, 0.9 <= most <= 1e14
+  require 1 <= n <= 10_000, 0.9 <= most <= 1e15
   require product.abs() <= most, sum.abs() <= F64(n - 1) * 1.01 * most
 
   claim (sum + product).abs() <= F64(n) * 1.01 * most
@@ -369,7 +428,7 @@ proof fn squares_add_up(values: [F64], n: Int, most: F64, least: F64) {
   require 0 <= n <= values.size <= 10_000,
     are_within(values, most),
     most <= 1e6,
-    0.1 <= least <= 1.0
+    0.1 <= least <= 300.0
 
   spec sum = sum_of_products(values, values, n)
 
@@ -388,7 +447,7 @@ proof fn square_adds(sum: F64, value: F64, n: Int, least: F64) {
   require 1 <= n <= 10_000,
     0.0 <= sum <= 1.1e12 * F64(n - 1),
     value.abs() <= 1e6,
-    0.1 <= least <= 1.0
+    0.1 <= least <= 300.0
 
   claim sum <= sum + value * value <= 1.1e12 * F64(n)
   claim if value.abs() >= least { sum + value * value >= 0.99 * least * least }
@@ -420,7 +479,10 @@ proof fn parabola_is_not_small(
 ) {
   require line.values.size == parabola.values.size == constant.curve.values.size
   require constant.curve.is_constant(), identical(sloping.curve, line.without_part_along(constant))
-  require line.is_newton(1), parabola.is_newton(2), adds_a_root(line.values, parabola.values)
+  require line.is_newton(1),
+    parabola.is_newton(2),
+    adds_a_root(line.values, parabola.values, sloping.anchor)
+  require line.values[sloping.anchor].abs() >= 0.99
   require any value in line.values { value == 0.0 }
 
   spec partly = parabola.without_part_along(constant)
