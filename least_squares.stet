@@ -86,11 +86,10 @@ fn make_basis(times: [F64], at: Int, terms: Int) -> List<BasisCurve> {
 
   var newton = Curve { values: List.filled(times.size, 1.0) }
   var basis = List<BasisCurve>()
-  proof constant_has_survivors(times, newton.values, times.size)
   for term in 0..terms {
     invariant basis.size == term and newton.values.size == times.size
     invariant fits(basis, times.size)
-    invariant if is_tame { is_sound(basis, newton) }
+    invariant if is_tame { is_sound(basis, newton) }  // This is why no length is near zero.
     invariant if are_modest(times) and terms <= min(5, times_apart(times, least_step)) {
       has_survivors(times, newton.values, max(term - 1, 0))
     }

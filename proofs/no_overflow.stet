@@ -184,8 +184,8 @@ proof fn rates_grow(
   require 0 <= degree < 2, 4.0 * least_value(degree + 1) <= largest <= 4.1, distance.abs() <= 4.03
   require value.abs() <= 1.0, slope.abs() <= before, curvature.abs() <= before
 
-  claim ((slope * distance + value) / largest).abs() <= after by { cases degree }
-  claim ((curvature * distance + 2.0 * slope) / largest).abs() <= after by { cases degree }
+  claim ((slope * distance + value) / largest).abs() <= after
+  claim ((curvature * distance + 2.0 * slope) / largest).abs() <= after
 }
 
 proof fn peak_is_one(product: F64, largest: F64) {
@@ -349,13 +349,6 @@ proof fn subtracting(
   }
 
   products_add_up(curve.values, other.curve.values, size, 1.001 * (values * other_values))
-  quotient_is_bounded(
-    sum_of_products(curve.values, other.curve.values, size),
-    other.squared_length,
-    F64(size),
-    values * other_values,
-    length,
-  )
   prove every i in 0..size {
     (curve.values[i] - found * other.curve.values[i]).abs()
       <= 1.01 * (values + multiple * other_values)
@@ -378,15 +371,6 @@ proof fn product_is_bounded(x: F64, y: F64, most_x: F64, most_y: F64) {
   require x.abs() <= most_x, y.abs() <= most_y, 1.0 <= most_x <= 3e17, 1.0 <= most_y <= 1e42
 
   claim (x * y).abs() <= 1.001 * (most_x * most_y)
-}
-
-proof fn quotient_is_bounded(sum: F64, length: F64, size: F64, most: F64, least: F64) {
-  require 0.0 <= size <= 1e4, 0.9 <= most <= 5e14, 0.01 <= least <= 1e5, least <= length <= 1e20
-  require sum.abs() <= size * 1.01 * (1.001 * most)
-
-  claim (sum / length).abs() <= 1.03e4 * most / least
-
-  prove sum.abs() <= 1.02e4 * most
 }
 
 proof fn difference_is_bounded(x: F64, m: F64, y: F64, most_x: F64, most_m: F64, most_y: F64) {
