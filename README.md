@@ -66,6 +66,8 @@ may have no slope. Each estimate takes time in proportion to window × (degree +
 for a quadratic through 9 samples, and 35 µs through 1,001. Only one window is kept in memory.
 
 ## What's proved
+The proofs say which samples are fitted, and when a result is given. That a value, slope, curvature
+or scatter is the right number is only tested.
 - After any calls and then a flush, each accepted sample has exactly one estimate, in order, with
   its own time and reading. The same holds for `smooth`, when it succeeds.
 - No fit spans a gap. Each estimate is made from one window alone, a window never holds a step
@@ -87,21 +89,22 @@ for a quadratic through 9 samples, and 35 µs through 1,001. Only one window is 
   - Otherwise, up to degree 4, it's only proved that a rate is withheld just when the number that
     was worked out isn't finite. Above degree 4 it isn't proved.
 - A sample is answered as soon as the chosen number of later ones have come, or at a gap or a flush.
-- Options and samples are refused exactly when they're unusable: a limit above is broken, the degree
-  or the delay is negative, or `max_step` isn't positive. A refused `push` changes nothing. The
-  error names a fault that's really there, and a `BadSample` has the index of the first bad sample.
+- Options are refused exactly when the degree or the delay is negative or isn't less than the
+  window, or `max_step` isn't positive. A sample is refused exactly when its time goes back or a
+  number isn't finite, and a refused `push` changes nothing. The error names a fault that's really
+  there, and a `BadSample` has the index of the first bad sample.
 - No call panics, whatever you pass it. That doesn't cover running out of memory.
 
 ## What's only tested
 - The numbers themselves. A polynomial of the chosen degree is reproduced, and noisy readings get
   the least-squares fit. That's compared with exact arithmetic, on even, repeated and bursty times:
   the error is no more than moving each reading by 10⁻¹⁴ of the window's largest, and each step by
-  10⁻¹⁴ of itself, could cause.
+  10⁻¹⁴ of itself, could cause. Rounding adds up in a long window, to about 10⁻¹³ at 10,000 samples.
 - Small readings keep about 12 digits beside far larger ones, as in a burst before a long pause,
   down to the scatter or to 10⁻²⁸ of the largest reading.
 - Polynomials of degree 0 to 5 are also fed through `push`, `flush`, `declare_gap` and `smooth`, at
   fractional and repeated times, with a new polynomial after each gap.
-- That every sample of the window counts in those numbers. The proofs say which samples and which
-  degree the arithmetic is given, and not that its answer is the best fit to them.
+- That every sample of the window counts in those numbers, and that there's no scatter when no
+  sample is spare.
 - That a slope is given outside the limits above, up to degree 100 and for times one bit apart, and
   that no value or scatter is a NaN.
