@@ -3,6 +3,18 @@
 ## Open questions about the spec
 - **How few distinct times are "too few"?** Taken as fewer than the degree plus one. Falling back to
   a lower degree would give a slope sooner, but a wrong one for a polynomial of the chosen degree.
+- **Are times that differ only by rounding "distinct"?** Taken as yes. So readings of 1 and 1.01 at
+  0.3 and 0.1 + 0.2 can give a slope of 1.8e14, if the window has no other times to spare. A least
+  step, below which times count as one, would withhold it, but only the caller knows how large.
+- **Should a step that's over `max_step` only by rounding be a gap?** Taken as yes. With times of
+  i × 0.1 and a `max_step` of 0.1, 46 of 100 samples get no slope. Allowing a few bits of slack would
+  spare a caller who misses the README's warning, but the limit would no longer be exact.
+- **Should the first samples wait for a full window?** Taken as no, even in `smooth`, so that the
+  delay always holds. A centered window of 21 fits the first sample to 11, and one of 3 gives it no
+  slope, though the last sample gets a full window. Savitzky-Golay filters often fill both ends.
+- **What if one timestamp is wrongly far in the future?** It's accepted, so the good samples after
+  it are refused as out of order until the caller declares a gap. Taking a step back as a gap would
+  carry on unaided, but would hide samples that really are out of order.
 - **How is a gap "declared"?** Both ways are offered: by a call, and by a longest allowed step
   between two samples.
 - **Does flushing end the stream?** Taken as no. More samples may follow, and their fits still use
@@ -12,7 +24,8 @@
 
 ## Rules that must always hold
 1. If my readings lie on a polynomial of the chosen degree, I get its value, slope and curvature
-   back, up to rounding, however unevenly they are timed.
+   back, up to rounding, however unevenly they are timed. A large reading elsewhere in the window
+   doesn't drown small ones, within the README's limit.
 2. After I flush, every sample that was accepted has had exactly one result, in order, under its own
    timestamp.
 3. No result is influenced by a sample on the other side of a gap.
