@@ -87,9 +87,12 @@ pub type Smoother {
   window: List<Sample> = [],
   // How many of the latest samples are still waiting for their estimates.
   pub readonly pending: Size = 0,
+  // The latest time that a sample has had or that has been told. No sample may be earlier.
+  now: F64 = -F64.infinity(),
 } where pending <= settings.delay and pending <= window.size
   claim @window.size <= @settings.window
   claim is_in_order(@window) and has_no_gap(@window, @settings.max_step)
+  claim not @now.is_nan() and every sample in @window { sample.time <= @now }
 
 pub fn Smoother.new(options: Options) -> Smoother fails OptionsError {
   claim succeeds == options.are_usable()
@@ -105,11 +108,9 @@ pub fn Smoother.new(options: Options) -> Smoother fails OptionsError {
 //
 // Samples may share a time. One that's refused changes nothing, so you can carry on with the next.
 pub fn Smoother.push(edit self, time: F64, value: F64) -> List<Estimate> fails SampleError {
-  spec is_late = old @window.last() is some(last) and time < last.time
-
-  claim fails == (not time.is_finite() or not value.is_finite() or is_late)
-  claim if fails SampleError(reason) { has_fault(Sample { time, value }, old @window, reason) }
-  claim if fails { identical(self, old self) }
+  claim fails == (not time.is_finite() or not value.is_finite() or time < old @now)
+  claim if fails SampleError(reason) { has_fault(Sample { time, value }, old @now, reason) }
+  claim if fails { identical(self, old self) } else { identical(@now, time) }
   claim identical(@settings, old @settings)
 
   // Each sample that was waiting, and this one, is now either answered or waiting, and not both.
@@ -150,11 +151,32 @@ pub fn Smoother.push(edit self, time: F64, value: F64) -> List<Estimate> fails S
 
   if not time.is_finite() { fail :time_not_finite }
   if not value.is_finite() { fail :value_not_finite }
-  if @window.last() is some(last) and time < last.time { fail :out_of_order }
+  if time < @now { fail :out_of_order }
+
+  var estimates = @advance_to(time)
+  if @add(Sample { time, value }) is some(due) { estimates.push(due) }
+  estimates
+}
+
+// Tells the time without a sample, and returns the estimates that are now due, oldest first. Call
+// it while a sensor is quiet. If a gap is now certain, all those that were pending are due.
+//
+// It's your promise that no earlier sample will come, and `push` refuses one until you call
+// `declare_gap`. A time that has already passed does nothing.
+pub fn Smoother.advance_to(edit self, time: F64) -> List<Estimate> fails SampleError {
+  claim fails == not time.is_finite()
+  claim if fails SampleError(reason) { reason is :time_not_finite }
+  claim if fails or time < old @now { identical(self, old self) } else { identical(@now, time) }
+  claim if succeeds {
+    identical(answered(result) + @waiting(), (old self).waiting())
+  }
+
+  if not time.is_finite() { fail :time_not_finite }
+  if time < @now { return [] }
 
   follows_gap = @window.last() is some(last) and @settings.is_gap(last.time, time)
-  var estimates: List<Estimate> = if follows_gap { @declare_gap() } else { [] }
-  if @add(Sample { time, value }) is some(due) { estimates.push(due) }
+  estimates: List<Estimate> = if follows_gap { @declare_gap() } else { [] }
+  @now = time
   estimates
 }
 
@@ -188,7 +210,8 @@ pub fn Smoother.flush(edit self) -> List<Estimate> {
 }
 
 // Flushes, and then starts afresh, so that no fit has samples from both sides of this call. Use it
-// when a sensor is reconnected or its clock is reset. The next sample may have any time.
+// when a sensor is reconnected or its clock is reset. The next sample may have any time, even one
+// before a time that was told.
 pub fn Smoother.declare_gap(edit self) -> List<Estimate> {
   claim identical(answered(result), (old self).waiting())
   claim every i, estimate in result { identical(estimate, (old self).estimate_at(i - result.size)) }
@@ -199,6 +222,7 @@ pub fn Smoother.declare_gap(edit self) -> List<Estimate> {
 
   estimates = @flush()
   @window.clear()
+  @now = -F64.infinity()
   estimates
 }
 
@@ -219,7 +243,7 @@ pub fn smooth(samples: [Sample], options: Options) -> List<Estimate>
   claim if fails BadSample { index, reason } {
     0 <= index < samples.size
       and is_good_series(samples[..index])
-      and has_fault(samples[index], samples[..index], reason)
+      and has_fault(samples[index], latest_time(samples[..index]), reason)
   }
 
   claim if succeeds { identical(answered(result), samples) }
@@ -252,6 +276,7 @@ pub fn smooth(samples: [Sample], options: Options) -> List<Estimate>
   for index, sample in samples {
     invariant identical(answered(estimates) + smoother.waiting(), samples[..index])
     invariant identical(smoother.window.last(), samples[..index].last())
+    invariant identical(smoother.now, latest_time(samples[..index]))
     invariant smoother.settings.follow(options)
     invariant if index > 0 {
       run = samples[options.run_start(samples, index - 1)..index]
@@ -311,11 +336,13 @@ spec fn is_good_series(samples: [Sample]) -> Bool {
     and every sample in samples { sample.time.is_finite() and sample.value.is_finite() }
 }
 
-spec fn has_fault(sample: Sample, earlier: [Sample], reason: SampleError) -> Bool {
+spec fn latest_time(samples: [Sample]) -> F64 { samples.last()?.time else -F64.infinity() }
+
+spec fn has_fault(sample: Sample, now: F64, reason: SampleError) -> Bool {
   match reason {
     :time_not_finite => not sample.time.is_finite()
     :value_not_finite => not sample.value.is_finite()
-    :out_of_order => earlier.last() is some(last) and sample.time < last.time
+    :out_of_order => sample.time < now
   }
 }
 

@@ -4,6 +4,10 @@ fn windows_of(estimates: [Estimate]) -> List<(F64, F64)> {
   estimates.map(estimate => (estimate.window_start, estimate.window_end))
 }
 
+fn slopes_of(estimates: [Estimate]) -> List<F64?> {
+  estimates.map(estimate => estimate.slope.map(slope => slope.round_to(9)))
+}
+
 // Pushes a reading of the parabola t * t at each time.
 fn Smoother.feed(edit self, times: [F64]) -> List<Estimate> {
   var estimates = List<Estimate>()
@@ -160,4 +164,47 @@ test "a polynomial is reproduced in a burst, though a reading long after it is e
   expect found.slope is some(slope) and slope.is_near(if degree == 2 { 4.0 } else { 12.0 }, 1e-12)
   expect found.curvature is some(curvature)
     and curvature.is_near(if degree == 2 { 2.0 } else { 12.0 }, 1e-12)
+}
+
+test "telling the time releases a counted window once a gap is certain" {
+  var smoother = Smoother.new(Options { window: 5, delay: :centered, max_step: 2.0 })
+  _ = smoother.feed([0.0, 1.0, 2.0])
+  expect smoother.advance_to(4.0).is_empty() and smoother.pending == 2
+  released = smoother.advance_to(4.5)
+  expect times_of(released) == [1.0, 2.0] and slopes_of(released) == [some(2.0), some(4.0)]
+  expect smoother.push(4.25, 1.0) fails :out_of_order
+  expect windows_of(smoother.feed([4.5]) + smoother.flush()) == [(4.5, 4.5)]
+}
+
+test "with no max_step, a counted window goes on waiting whatever the time" {
+  var smoother = Smoother.new(Options { window: 5, delay: :centered })
+  _ = smoother.feed([0.0, 1.0, 2.0])
+  expect smoother.advance_to(1000.0).is_empty() and smoother.pending == 2
+  expect windows_of(smoother.feed([1000.0])) == [(0.0, 1000.0)]
+}
+
+test "a step is measured from the latest sample, and not from a time that was told" {
+  var smoother = Smoother.new(Options { window: 3, delay: :centered, max_step: 2.0 })
+  expect (smoother.feed([0.0]) + smoother.advance_to(1.5)).is_empty()
+  expect windows_of(smoother.feed([3.0])) == [(0.0, 0.0)]
+}
+
+test "only declaring a gap lifts the promise, even one made before any sample" {
+  var smoother = Smoother.new(Options { window: 3, delay: :immediate })
+  expect (smoother.advance_to(5.0) + smoother.advance_to(1.0) + smoother.flush()).is_empty()
+  expect smoother.push(4.0, 0.0) fails :out_of_order
+  expect times_of(smoother.feed([5.0])) == [5.0]
+  expect (smoother.declare_gap() + smoother.advance_to(1.0)).is_empty()
+  expect smoother.push(0.5, 0.0) fails :out_of_order
+  expect times_of(smoother.feed([1.0])) == [1.0]
+}
+
+test "a time that has passed, or isn't finite, changes nothing" {
+  var smoother = Smoother.new(Options { window: 3, delay: :centered, max_step: 2.0 })
+  _ = smoother.feed([1.0, 2.0])
+  before = copy smoother
+  expect smoother.advance_to(1.5).is_empty()
+  bad = each(F64.nan(), F64.infinity(), -F64.infinity())
+  expect smoother.advance_to(bad) fails :time_not_finite
+  expect smoother == before
 }

@@ -6,8 +6,8 @@ import ../fit
 
 type Small = Int where 0 <= it <= 4
 
-// A sample comes this much later than the one before.
-type Step = sample(Small) | late_sample | bad_value | flush | gap
+// A sample comes, or the time is told, this much later than the time before.
+type Step = sample(Small) | tell(Small) | late_sample | bad_value | flush | gap
 
 // Each sample since the last gap is kept, and so is the count of those that have been answered.
 data Model { window: Int, delay: Int, degree: Int, run: List<Sample> = [], answered: Int = 0 }
@@ -31,6 +31,12 @@ fn Model.end_run(edit self) -> List<Estimate> {
   estimates
 }
 
+// Ends the run if no sample at this time or later could belong to it.
+fn Model.end_run_before(edit self, time: F64, max_step: F64?) -> List<Estimate> {
+  is_over = max_step is some(longest) and @run.last() is some(last) and time - last.time > longest
+  if is_over { @end_run() } else { [] }
+}
+
 test "a Smoother agrees with the model" (
   steps: List<Step>,
   degree: Small,
@@ -47,9 +53,14 @@ test "a Smoother agrees with the model" (
       :sample(later) => {
         time += F64(later)
         sample = Sample { time, value: F64(i * i % 17) }
-        released: List<Estimate> = if has_max_step and later > 3 { model.end_run() } else { [] }
+        released = model.end_run_before(time, max_step)
         model.run.push(sample)
         expect smoother.push(sample.time, sample.value) == released + model.answer(delay)
+      }
+      :tell(later) => {
+        time += F64(later)
+        expect smoother.advance_to(time) == model.end_run_before(time, max_step)
+        expect smoother.push(time - 0.5, 0.0) fails :out_of_order
       }
       :late_sample => if not model.run.is_empty() {
         expect smoother.push(time - 0.5, 0.0) fails :out_of_order
