@@ -32,7 +32,7 @@ pub data Estimate {
 
 // Fits a polynomial to a window of finite samples in time order, and reads it at `window[at]`.
 pub fn estimate(window: [Sample], at: Int, degree: Int) -> Estimate {
-  require 0 <= at < window.size, 0 <= degree < Int.max_value()
+  require 0 <= at < window.size, degree >= 0
 
   claim result.is_for(window[at]) and result.describes(window)
 
@@ -69,7 +69,7 @@ pub fn estimate(window: [Sample], at: Int, degree: Int) -> Estimate {
   fitted = fit_window(window, at, degree)
 
   // A fit of lower degree has the right value, but its derivatives would be wrong.
-  is_determined = fitted.terms == degree + 1
+  is_determined = fitted.terms > degree
 
   Estimate {
     time: window[at].time,
@@ -88,7 +88,7 @@ pub fn estimate(window: [Sample], at: Int, degree: Int) -> Estimate {
 type Fit { value: F64, slope: F64, curvature: F64, scatter: F64?, terms: Int }
 
 fn fit_window(window: [Sample], at: Int, degree: Int) -> Fit {
-  require 0 <= at < window.size, 0 <= degree < Int.max_value()
+  require 0 <= at < window.size, degree >= 0
 
   claim if degree <= 4 and has_clear_times(window, degree + 1) { result.terms == degree + 1 }
   claim if degree <= 2 and has_clear_times(window, degree + 1) and is_ordinary(window) {
@@ -97,7 +97,7 @@ fn fit_window(window: [Sample], at: Int, degree: Int) -> Fit {
 
   times = scale_down(window.map(sample => sample.time))
   values = scale_down(window.map(sample => sample.value))
-  terms = min(degree + 1, count_distinct_times(window))
+  terms = min(degree, count_distinct_times(window) - 1) + 1
   proof scaling_keeps_times_apart(window, times, degree + 1)
   proof scaling_tames_values(window, times, values)
   solution = least_squares.solve(times.numbers, values.numbers, at, terms)

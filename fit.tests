@@ -24,7 +24,8 @@ test "a derivative is only given if the degree has it" {
 }
 
 test "too few distinct times give the mean at that time, and no rates" {
-  found = estimate(samples([(1.0, 1.0), (1.0, 3.0), (2.0, 10.0), (2.0, 12.0)]), 3, each(2, 3, 9))
+  degree = each(2, 3, 9, Int.max_value())
+  found = estimate(samples([(1.0, 1.0), (1.0, 3.0), (2.0, 10.0), (2.0, 12.0)]), 3, degree)
   expect found.slope is none and found.curvature is none
   expect is_near(found.value, 11.0) and is_near(found.scatter, F64(2).sqrt())
 }
