@@ -8,6 +8,7 @@ pub module
 must not panic
 
 import ./fit { is_in_order }
+import ./reach { Count, Reach, Span }
 
 pub type Sample = fit.Sample
 pub type Estimate = fit.Estimate
@@ -16,6 +17,7 @@ pub type Estimate = fit.Estimate
 // window, and `centered` waits for (window - 1) / 2 samples, rounded down.
 pub type Delay = immediate | centered | samples(Int)
 
+// A window and a delay that are counted in samples.
 pub data Options {
   // The most samples that one fit uses. More remove more noise, and blur quick changes more.
   window: Int,
@@ -44,6 +46,40 @@ OptionsError is Shown {
   }
 }
 
+// A window and a delay that are measured in time. A sample is fitted to those no more than `back`
+// before it and no more than `ahead` after it, however many they are.
+pub data TimeOptions {
+  back: F64,
+  // This is also the delay. With 0, each sample is answered as it's added.
+  ahead: F64,
+  // A window with fewer distinct times than this takes in earlier ones, as far as a gap. It's the
+  // degree plus one unless you say.
+  least: Int? = none,
+  // These two mean what they do in Options.
+  degree: Int = 2,
+  max_step: F64? = none,
+}
+
+// This is apart from OptionsError, so that a caller's `match` on that needs no more cases.
+pub type TimeOptionsError =
+  | negative_degree
+  | invalid_back
+  | invalid_ahead
+  | least_too_small
+  | max_step_not_positive
+
+TimeOptionsError is Shown {
+  fn text(self) -> Text {
+    match self {
+      :negative_degree => "{OptionsError.negative_degree}"
+      :invalid_back => "back must be a finite number that's at least 0"
+      :invalid_ahead => "ahead must be a finite number that's at least 0"
+      :least_too_small => "least must be at least 1"
+      :max_step_not_positive => "{OptionsError.max_step_not_positive}"
+    }
+  }
+}
+
 pub type SampleError = time_not_finite | value_not_finite | out_of_order
 
 SampleError is Shown {
@@ -56,16 +92,13 @@ SampleError is Shown {
   }
 }
 
-// Options that have been checked, with the delay as a count of samples.
-type Settings { window: Int, delay: Int, degree: Int, max_step: F64? }
-  where 0 <= delay < window and 0 <= degree < window
+// Options of either kind that have been checked.
+type Settings { reach: Reach, degree: Int, max_step: F64? } where degree >= 0
 
 fn Settings.new(options: Options) -> Settings fails OptionsError {
   if options.degree < 0 { fail :negative_degree }
   if options.window <= options.degree { fail :window_too_small }
-  if options.max_step is some(step) and (step.is_nan() or step <= 0.0) {
-    fail :max_step_not_positive
-  }
+  if not is_usable_step(options.max_step) { fail :max_step_not_positive }
 
   delay = match options.delay {
     :immediate => 0
@@ -74,23 +107,59 @@ fn Settings.new(options: Options) -> Settings fails OptionsError {
   }
 
   if delay < 0 or delay >= options.window { fail :delay_outside_window }
-  Settings { window: options.window, delay, degree: options.degree, max_step: options.max_step }
+  count = Count { size: options.window, delay }
+  Settings { reach: :counted(count), degree: options.degree, max_step: options.max_step }
+}
+
+fn Settings.timed(options: TimeOptions) -> Settings fails TimeOptionsError {
+  if options.degree < 0 { fail :negative_degree }
+  if not (0.0 <= options.back < F64.infinity()) { fail :invalid_back }
+  if not (0.0 <= options.ahead < F64.infinity()) { fail :invalid_ahead }
+  if options.least is some(least) and least < 1 { fail :least_too_small }
+  if not is_usable_step(options.max_step) { fail :max_step_not_positive }
+
+  least_steps = if options.least is some(least) { least - 1 } else { options.degree }
+  span = Span { back: options.back, ahead: options.ahead, least_steps }
+  Settings { reach: :timed(span), degree: options.degree, max_step: options.max_step }
+}
+
+fn is_usable_step(max_step: F64?) -> Bool {
+  if max_step is some(step) { step > 0.0 } else { true }
 }
 
 fn Settings.is_gap(self, from: F64, to: F64) -> Bool {
   @max_step is some(longest) and to - from > longest
 }
 
+// The estimate for `samples[at]`, whose window ends where `samples` do.
+fn Settings.estimate(self, samples: [Sample], at: Int) -> Estimate {
+  require 0 <= at < samples.size
+
+  start = @reach.start(samples, samples[at].time)
+  fit.estimate(samples[start..], at - start, @degree)
+}
+
+// Drops the samples that are before the window of the oldest pending one, or else of any that may
+// come at `now`. No later window starts any earlier.
+fn Settings.trim(self, edit window: List<Sample>, pending: Size, now: F64) {
+  require pending <= window.size
+
+  earliest = if pending > 0 { window[window.size - pending].time } else { now }
+  window.remove_range(0, @reach.start(window, earliest))
+}
+
 pub type Smoother {
   settings: Settings,
-  // The latest samples since the last gap, oldest first.
+  // The latest samples since the last gap, oldest first, as far back as an estimate may need them.
   window: List<Sample> = [],
   // How many of the latest samples are still waiting for their estimates.
   pub readonly pending: Size = 0,
   // The latest time that a sample has had or that has been told. No sample may be earlier.
   now: F64 = -F64.infinity(),
-} where pending <= settings.delay and pending <= window.size
-  claim @window.size <= @settings.window
+} where pending <= window.size
+  claim if @settings.reach is :counted(count) {
+    @pending <= count.delay and @window.size <= count.size
+  }
   claim is_in_order(@window) and has_no_gap(@window, @settings.max_step)
   claim not @now.is_nan() and every sample in @window { sample.time <= @now }
 
@@ -103,8 +172,14 @@ pub fn Smoother.new(options: Options) -> Smoother fails OptionsError {
   Smoother { settings: Settings.new(options) }
 }
 
-// Adds a sample, and returns the estimates that are now due, oldest first. That's one at most,
-// unless the sample follows a gap, when all those that were pending are due too.
+// Makes a smoother whose window and delay are measured in time.
+pub fn Smoother.timed(options: TimeOptions) -> Smoother fails TimeOptionsError {
+  Smoother { settings: Settings.timed(options) }
+}
+
+// Adds a sample, and returns the estimates that are now due, oldest first. If it follows a gap, all
+// those that were pending are due. Otherwise a counted window gives one at most, and a time window
+// gives those of the samples that are more than `ahead` before this one.
 //
 // Samples may share a time. One that's refused changes nothing, so you can carry on with the next.
 pub fn Smoother.push(edit self, time: F64, value: F64) -> List<Estimate> fails SampleError {
@@ -122,15 +197,15 @@ pub fn Smoother.push(edit self, time: F64, value: F64) -> List<Estimate> fails S
   spec all = old @window + [Sample { time, value }]
   spec is_joined = has_no_gap(all, (old @settings).max_step)
 
-  claim if succeeds {
-    identical(@window[..], all.last_items(if is_joined { @settings.window } else { 1 }))
-      and @pending == min(if is_joined { old @pending + 1 } else { 1 }, @settings.delay)
+  claim if succeeds and @settings.reach is :counted(count) {
+    identical(@window[..], all.last_items(if is_joined { count.size } else { 1 }))
+      and @pending == min(if is_joined { old @pending + 1 } else { 1 }, count.delay)
   }
 
   // Each estimate is made from the window on its own side of the gap.
   spec released = if is_joined { 0 } else { old @pending }
 
-  claim if succeeds {
+  claim if succeeds and @settings.reach is :counted(_) {
     every i, estimate in result {
       identical(
         estimate,
@@ -143,7 +218,7 @@ pub fn Smoother.push(edit self, time: F64, value: F64) -> List<Estimate> fails S
     }
   }
 
-  claim if succeeds {
+  claim if succeeds and @settings.reach is :counted(_) {
     every i, estimate in result {
       estimate.describes(if i < released { old @window } else { @window })
     }
@@ -174,25 +249,42 @@ pub fn Smoother.advance_to(edit self, time: F64) -> List<Estimate> fails SampleE
   if not time.is_finite() { fail :time_not_finite }
   if time < @now { return [] }
 
-  follows_gap = @window.last() is some(last) and @settings.is_gap(last.time, time)
-  estimates: List<Estimate> = if follows_gap { @declare_gap() } else { [] }
-  @now = time
-  estimates
+  if @window.last() is some(last) and @settings.is_gap(last.time, time) {
+    estimates = @declare_gap()
+    @now = time
+    return estimates
+  }
+
+  @release(@settings.reach.count_due(@window[@window.size - @pending..], time), time)
 }
 
-// Moves the window on by one sample, and returns the estimate that has now waited long enough.
+// Moves the window on by one sample, and returns the estimate that can't wait for any more.
 fn Smoother.add(edit self, sample: Sample) -> Estimate? {
   proved require is_in_order(@window + [sample])
   proved require has_no_gap(@window + [sample], @settings.max_step)
 
-  if @window.size == @settings.window { @window.remove(0) }
   @window.push(sample)
-  if @pending < @settings.delay {
+  var due: Estimate? = none
+  if @settings.reach.can_wait(@pending) {
     @pending += 1
-    return none
+  } else {
+    due = @settings.estimate(@window, @window.size - 1 - @pending)
   }
 
-  fit.estimate(@window, @window.size - 1 - @pending, @settings.degree)
+  @settings.trim(edit @window, @pending, @now)
+  due
+}
+
+// Answers the oldest `count` of the pending samples, and moves the time on to `now`.
+fn Smoother.release(edit self, count: Int, now: F64) -> List<Estimate> {
+  require 0 <= count <= @pending
+
+  first = @window.size - @pending
+  estimates = List.filled_by(count, i => @settings.estimate(@window, first + i))
+  @pending -= count
+  @now = now
+  @settings.trim(edit @window, @pending, @now)
+  estimates
 }
 
 // Returns the estimates of all the pending samples, without waiting for later ones. Call it at the
@@ -200,13 +292,12 @@ fn Smoother.add(edit self, sample: Sample) -> Estimate? {
 pub fn Smoother.flush(edit self) -> List<Estimate> {
   claim identical(answered(result), (old self).waiting())
   claim every i, estimate in result { identical(estimate, (old self).estimate_at(i - result.size)) }
-  claim every estimate in result { estimate.describes(old @window) }
-  claim identical(self, Smoother { ..old self, pending: 0 })
+  claim if @settings.reach is :counted(_) {
+    (every estimate in result { estimate.describes(old @window) })
+      and identical(self, Smoother { ..old self, pending: 0 })
+  }
 
-  first = @window.size - @pending
-  estimates = List.filled_by(@pending, i => fit.estimate(@window, first + i, @settings.degree))
-  @pending = 0
-  estimates
+  @release(@pending, @now)
 }
 
 // Flushes, and then starts afresh, so that no fit has samples from both sides of this call. Use it
@@ -215,7 +306,9 @@ pub fn Smoother.flush(edit self) -> List<Estimate> {
 pub fn Smoother.declare_gap(edit self) -> List<Estimate> {
   claim identical(answered(result), (old self).waiting())
   claim every i, estimate in result { identical(estimate, (old self).estimate_at(i - result.size)) }
-  claim every estimate in result { estimate.describes(old @window) }
+  claim if @settings.reach is :counted(_) {
+    every estimate in result { estimate.describes(old @window) }
+  }
 
   // Nothing is remembered, so nothing can reach a later fit.
   claim identical(self, Smoother { settings: old @settings })
@@ -308,7 +401,7 @@ pub spec fn answered(estimates: [Estimate]) -> [Sample] {
 spec fn Smoother.estimate_at(self, from_end: Int) -> Estimate {
   require -@window.size <= from_end < 0
 
-  fit.estimate(@window, @window.size + from_end, @settings.degree)
+  @settings.estimate(@window, @window.size + from_end)
 }
 
 spec fn has_no_gap(samples: [Sample], max_step: F64?) -> Bool {
@@ -347,14 +440,15 @@ spec fn has_fault(sample: Sample, now: F64, reason: SampleError) -> Bool {
 }
 
 spec fn Settings.follow(self, options: Options) -> Bool {
+  :counted(count) = @reach else return false
   is_delay_right = match options.delay {
-    :immediate => @delay == 0
-    :centered => @window - 2 <= 2 * @delay < @window
-    :samples(count) => @delay == count
+    :immediate => count.delay == 0
+    :centered => count.size - 2 <= 2 * count.delay < count.size
+    :samples(delay) => count.delay == delay
   }
 
   is_delay_right
-    and @window == options.window
+    and count.size == options.window
     and @degree == options.degree
     and identical(@max_step, options.max_step)
 }
