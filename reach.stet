@@ -38,12 +38,8 @@ fn start_of_last_steps(samples: [Sample], steps: Int) -> Int {
 }
 
 // How many of the waiting samples are due, once no sample can come before `time`.
-pub fn Reach.count_due(self, waiting: [Sample], time: F64) -> Int {
-  match self {
-    :counted(_) => 0
-    :timed(span) =>
-      waiting.find_where(sample => not (time - sample.time > span.ahead)) else waiting.size
-  }
+pub fn Span.count_due(self, waiting: [Sample], time: F64) -> Int {
+  waiting.find_where(sample => not (time - sample.time > @ahead)) else waiting.size
 }
 
 // Whether a new sample may join those that are pending, without any of them being answered.

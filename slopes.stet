@@ -249,13 +249,15 @@ pub fn Smoother.advance_to(edit self, time: F64) -> List<Estimate> fails SampleE
   if not time.is_finite() { fail :time_not_finite }
   if time < @now { return [] }
 
+  var estimates = List<Estimate>()
   if @window.last() is some(last) and @settings.is_gap(last.time, time) {
     estimates = @declare_gap()
-    @now = time
-    return estimates
+  } else if @settings.reach is :timed(span) {
+    return @release(span.count_due(@window[@window.size - @pending..], time), time)
   }
 
-  @release(@settings.reach.count_due(@window[@window.size - @pending..], time), time)
+  @now = time
+  estimates
 }
 
 // Moves the window on by one sample, and returns the estimate that can't wait for any more.
