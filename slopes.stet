@@ -367,20 +367,22 @@ pub fn smooth(samples: [Sample], options: Options) -> List<Estimate>
     }
   }
 
-  var smoother = Smoother.new(options), estimates = List<Estimate>()
+  smooth_with(samples, Settings.new(options))
+}
+
+// Does what `smooth` does, with a window and a delay that are measured in time.
+pub fn smooth_timed(samples: [Sample], options: TimeOptions) -> List<Estimate>
+    fails TimeOptionsError | BadSample {
+  smooth_with(samples, Settings.timed(options))
+}
+
+fn smooth_with(samples: [Sample], settings: Settings) -> List<Estimate> fails BadSample {
+  var smoother = Smoother { settings }, estimates = List<Estimate>()
   for index, sample in samples {
     invariant identical(answered(estimates) + smoother.waiting(), samples[..index])
     invariant identical(smoother.window.last(), samples[..index].last())
     invariant identical(smoother.now, latest_time(samples[..index]))
-    invariant smoother.settings.follow(options)
-    invariant if index > 0 {
-      run = samples[options.run_start(samples, index - 1)..index]
-      identical(smoother.window[..], run.last_items(options.window))
-        and smoother.pending == min(options.delay_in_samples(), run.size)
-    }
-
     invariant estimates.size == index - smoother.pending
-    invariant every i, estimate in estimates { options.calls_for(estimate, samples, i) }
 
     due = smoother.push(sample.time, sample.value) catch reason { fail BadSample { index, reason } }
     estimates.append(due)

@@ -312,3 +312,25 @@ test "a time window keeps only the samples that an estimate may need" {
   _ = smoother.advance_to(150.0)
   expect smoother.window.is_empty()
 }
+
+test "a sparse series takes in earlier times, until it has its least" {
+  samples = [0.0, 2.0, 4.0, 6.0].map(time => Sample { time, value: time * time })
+  options = TimeOptions { back: 0.5, ahead: 0.5 }
+  estimates = smooth_timed(samples, options)
+  expect windows_of(estimates) == [(0.0, 0.0), (0.0, 2.0), (0.0, 4.0), (2.0, 6.0)]
+  expect estimates.map(found => found.window_size) == [1, 2, 3, 3]
+  expect slopes_of(estimates) == [none, none, some(8.0), some(12.0)]
+  expect estimates[2..].all(found => found.curvature is some(number) and number.is_near(2.0, 1e-12))
+
+  alone = smooth_timed(samples, TimeOptions { ..options, least: 1 })
+  expect alone.map(found => found.window_size) == [1, 1, 1, 1]
+  expect alone.all(found => found.slope is none)
+}
+
+test "a series for a time window is refused for bad options or a bad sample" {
+  samples = [0.0, 2.0, 1.0].map(time => Sample { time, value: 0.0 })
+  expect smooth_timed(samples, TimeOptions { back: -1.0, ahead: 1.0 }) fails :invalid_back
+  options = TimeOptions { back: 1.0, ahead: 1.0 }
+  expect smooth_timed(samples, options) fails BadSample { index: 2, reason: :out_of_order }
+  expect smooth_timed([], options).is_empty()
+}
