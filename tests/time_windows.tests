@@ -1,0 +1,165 @@
+// Compares a time window with a model that keeps every sample, and follows the rules word for word.
+import ../slopes { Estimate, Options, Sample, Smoother, TimeOptions }
+import ../fit
+
+type Small = Int where 0 <= it <= 5
+
+// A sample comes, or the time is told, this many ticks later than the time before.
+type Step = sample(Small) | tell(Small) | tell_past | late_sample | bad_value | flush | gap
+
+// With tenths, differences of times fall on either side of a length by rounding.
+table Unit | tick: F64 {
+  wholes   | 1.0
+  tenths   | 0.1
+}
+
+data Choices { back: Small, ahead: Small, least: Small, degree: Small, max_step: Small, unit: Unit }
+
+// A `least` or a `max_step` of 0 is left out.
+fn Choices.options(self) -> TimeOptions {
+  TimeOptions {
+    back: F64(@back) * @unit.tick,
+    ahead: F64(@ahead) * @unit.tick,
+    least: if @least > 0 { @least } else { none },
+    degree: @degree,
+    max_step: if @max_step > 0 { F64(@max_step) * @unit.tick } else { none },
+  }
+}
+
+// Each sample since the last gap is kept, and so is the count of those that have been answered.
+data Model { options: TimeOptions, run: List<Sample> = [], answered: Int = 0 }
+
+fn Model.answer_next(edit self) -> Estimate {
+  time = @run[@answered].time
+  var times = @run.map(sample => sample.time)
+  times.dedup()
+  var fitted =
+    times.filter(other => time - other <= @options.back and other - time <= @options.ahead)
+  for earlier in reverse times {
+    if earlier < fitted[0] and fitted.size < (@options.least else @options.degree + 1) {
+      fitted.insert(0, earlier)
+    }
+  }
+
+  window = @run.filter(sample => fitted.has(sample.time))
+  at = @run[..@answered].count(sample => fitted.has(sample.time))
+  @answered += 1
+  fit.estimate(window, at, @options.degree)
+}
+
+fn Model.flush(edit self) -> List<Estimate> {
+  List.filled_by(@run.size - @answered, _ => @answer_next())
+}
+
+fn Model.end_run(edit self) -> List<Estimate> {
+  estimates = @flush()
+  @run = []
+  @answered = 0
+  estimates
+}
+
+fn Model.tell(edit self, time: F64) -> List<Estimate> {
+  if @options.max_step is some(longest)
+      and @run.last() is some(last)
+      and time - last.time > longest {
+    return @end_run()
+  }
+
+  due = @run[@answered..].count(sample => time - sample.time > @options.ahead)
+  List.filled_by(due, _ => @answer_next())
+}
+
+fn Model.push(edit self, sample: Sample) -> List<Estimate> {
+  due = @tell(sample.time)
+  @run.push(sample)
+  if @options.ahead == 0.0 { due + @flush() } else { due }
+}
+
+test "a time window agrees with the model" (steps: List<Step>, choices: Choices) {
+  var smoother = Smoother.timed(choices.options()), model = Model { options: choices.options() }
+  var ticks = -7, has_time = false
+  for i, step in steps {
+    if step is :sample(later) | :tell(later) {
+      ticks += later
+      has_time = true
+    }
+
+    time = F64(ticks) * choices.unit.tick
+    match step {
+      :sample(_) => {
+        sample = Sample { time, value: F64(i * i % 17) }
+        expect smoother.push(sample.time, sample.value) == model.push(sample)
+      }
+      :tell(_) => expect smoother.advance_to(time) == model.tell(time)
+      :tell_past => if has_time { expect smoother.advance_to(time - 0.05).is_empty() }
+      :late_sample => if has_time { expect smoother.push(time - 0.05, 0.0) fails :out_of_order }
+      :bad_value => expect smoother.push(time + 9.0, F64.nan()) fails :value_not_finite
+      :flush => expect smoother.flush() == model.flush()
+      :gap => {
+        expect smoother.declare_gap() == model.end_run()
+        ticks = -7  // The clock starts again.
+        has_time = false
+      }
+    }
+
+    expect smoother.pending == model.run.size - model.answered
+  }
+
+  expect smoother.flush() == model.flush()
+}
+
+test "a series gets what adding each sample and then flushing gives" (
+  steps: List<Small>,
+  choices: Choices,
+) {
+  var model = Model { options: choices.options() }, expected = List<Estimate>()
+  var samples = List<Sample>(), ticks = 0
+  for i, later in steps {
+    ticks += later
+    sample = Sample { time: F64(ticks) * choices.unit.tick, value: F64(i * i % 17) }
+    samples.push(sample)
+    expected.append(model.push(sample))
+  }
+
+  expect slopes.smooth_timed(samples, choices.options()) == expected + model.flush()
+}
+
+test "telling the time never changes an estimate, in either kind of window" (
+  steps: List<Step>,
+  choices: Choices,
+  is_counted: Bool,
+) {
+  options = choices.options()
+  var told = if is_counted {
+    Smoother.new(Options { window: 6, delay: :samples(choices.ahead), max_step: options.max_step })
+  } else {
+    Smoother.timed(options)
+  }
+
+  var untold = copy told, early = List<Estimate>(), late = List<Estimate>(), ticks = 0
+  for i, step in steps {
+    if step is :sample(later) | :tell(later) { ticks += later }
+    time = F64(ticks) * choices.unit.tick
+    match step {
+      :sample(_) => {
+        early.append(told.push(time, F64(i * i % 17)))
+        late.append(untold.push(time, F64(i * i % 17)))
+      }
+      :flush => {
+        early.append(told.flush())
+        late.append(untold.flush())
+      }
+      :gap => {
+        early.append(told.declare_gap())
+        late.append(untold.declare_gap())
+      }
+      :tell(_) => early.append(told.advance_to(time))
+      :tell_past => early.append(told.advance_to(time - 1.0))
+      :late_sample | :bad_value => {}
+    }
+
+    expect early.size >= late.size
+  }
+
+  expect early + told.flush() == late + untold.flush()
+}
