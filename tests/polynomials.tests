@@ -1,7 +1,7 @@
 // Feeds polynomials through the calls that a user has, at fractional and repeated times. Each gap
 // brings a new polynomial, so a fit that spanned one would get the wrong numbers too.
 import random
-import slopes { Estimate, Options, Sample, Smoother }
+import slopes { Estimate, Options, Sample, Smoother, TimeOptions }
 import ./textbook { differentiate, evaluate, exact_filter, powers_of, ratio, total, whole }
 
 type Small = Int where 0 <= it <= 5
@@ -118,25 +118,58 @@ test "a Smoother reproduces polynomials, through flushes and gaps" (
   expect run.answered == run.samples.size
 }
 
-test "a series reproduces a different polynomial on each side of a gap" (
-  seed: u32,
-  timing: Timing,
-  degree: Small,
-) {
-  var rng = random.new(seed), origin = timing.epoch
-  (options, wait) = draw_options(edit rng, timing, degree)
-  var runs = List.filled_by(2, _ => {
+fn draw_two_runs(edit rng: random.Rng, timing: Timing, degree: Small) -> List<Run> {
+  var origin = timing.epoch
+  List.filled_by(2, _ => {
     var run = Run.draw(edit rng, timing, origin, degree)
     for _ in 0..1 + rng.below(16) { _ = run.read(edit rng, timing) }
     origin = run.last_time() + 3.0 * timing.tick
     run
   })
+}
 
+test "a series reproduces a different polynomial on each side of a gap" (
+  seed: u32,
+  timing: Timing,
+  degree: Small,
+) {
+  var rng = random.new(seed)
+  (options, wait) = draw_options(edit rng, timing, degree)
+  var runs = draw_two_runs(edit rng, timing, degree)
   estimates = slopes.smooth(runs.flat_map(run => run.samples), options)
   var at = 0
   for edit run in runs {
     for i in 0..run.samples.size {
       run.expect_reproduced([estimates[at]], min(i + 1 + wait, run.samples.size), options)
+      at += 1
+    }
+  }
+
+  expect at == estimates.size
+}
+
+test "a time window reproduces a different polynomial on each side of a gap" (
+  seed: u32,
+  timing: Timing,
+  degree: Small,
+) {
+  var rng = random.new(seed)
+  runs = draw_two_runs(edit rng, timing, degree)
+  back = 3.0 * timing.tick * rng.float()
+  ahead = timing.tick * (0.0001 + 2.0 * rng.float())
+  options = TimeOptions { back, ahead, degree, max_step: 2.5 * timing.tick }
+  estimates = slopes.smooth_timed(runs.flat_map(run => run.samples), options)
+  var at = 0
+  for run in runs {
+    for i, sample in run.samples {
+      found = estimates[at]
+      window = run.samples.filter(other => found.window_start <= other.time <= found.window_end)
+      expect found.time == sample.time and found.window_size == window.size
+      run.expect_numbers(found, window, degree)
+
+      // However sparse the samples, there's a slope as soon as the run has had enough times.
+      times = Set.of(run.samples[..=i].map(other => (other.time + 0.0).bits()))
+      if 1 <= degree < times.size { expect found.slope is not none }
       at += 1
     }
   }
