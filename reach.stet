@@ -2,7 +2,9 @@
 //
 // Times are only ever subtracted and then compared with a length. Adding the length to a time
 // instead would round differently.
-import ./fit { Sample }
+import ./fit { Sample, distinct_times, is_in_order }
+
+part proofs/later_times
 
 pub type Reach = counted(Count) | timed(Span)
 
@@ -15,9 +17,19 @@ pub data Span { back: F64, ahead: F64, least_steps: Int }
 
 // Where the window for a sample at `time` starts, if it ends where `samples` do.
 pub fn Reach.start(self, samples: [Sample], time: F64) -> Int {
+  claim 0 <= result <= samples.size and (samples.is_empty() or result < samples.size)
+  claim if is_in_order(samples) { @starts_at(samples, time, result) }
+
+  // A time window is never short of its least while there are earlier times, and splits no time.
+  claim if is_in_order(samples) and self is :timed(span) and result > 0 {
+    distinct_times(samples[result..]) > span.least_steps
+      and samples[result - 1].time < samples[result].time
+  }
+
   match self {
     :counted(count) => max(samples.size - count.size, 0)
     :timed(span) => {
+      proof times_from_each(samples)
       too_old = samples.find_where(sample => not (time - sample.time > span.back)) else samples.size
       min(too_old, start_of_last_steps(samples, span.least_steps))
     }
@@ -26,8 +38,21 @@ pub fn Reach.start(self, samples: [Sample], time: F64) -> Int {
 
 // Where the last `steps + 1` distinct times start, or 0 if there aren't so many.
 fn start_of_last_steps(samples: [Sample], steps: Int) -> Int {
+  require steps >= 0
+
+  claim 0 <= result and (result == 0 or result < samples.size)
+  claim if is_in_order(samples) {
+    every i in 0..samples.size { (i >= result) == (distinct_times(samples[i..]) <= steps + 1) }
+  }
+
+  proof times_from_each(samples)
   var taken = 0
   for i in reverse 1..samples.size {
+    invariant 0 <= taken <= steps
+    invariant if is_in_order(samples) and samples.size > 0 {
+      distinct_times(samples[i - 1..]) == taken + 1
+    }
+
     if samples[i - 1].time < samples[i].time {
       if taken == steps { return i }
       taken += 1
@@ -39,6 +64,11 @@ fn start_of_last_steps(samples: [Sample], steps: Int) -> Int {
 
 // How many of the waiting samples are due, once no sample can come before `time`.
 pub fn Span.count_due(self, waiting: [Sample], time: F64) -> Int {
+  claim 0 <= result <= waiting.size
+  claim if is_in_order(waiting) {
+    every i, sample in waiting { (i < result) == (time - sample.time > @ahead) }
+  }
+
   waiting.find_where(sample => not (time - sample.time > @ahead)) else waiting.size
 }
 
@@ -47,5 +77,40 @@ pub fn Reach.can_wait(self, pending: Int) -> Bool {
   match self {
     :counted(count) => pending < count.delay
     :timed(span) => span.ahead > 0.0
+  }
+}
+
+// The rest of this file defines the words that claims use.
+
+// Whether `samples[i]` is in the window for a sample at `time`, which ends where `samples` do.
+pub spec fn Reach.takes(self, samples: [Sample], time: F64, i: Int) -> Bool {
+  require 0 <= i < samples.size
+
+  match self {
+    :counted(count) => samples.size - i <= count.size
+    :timed(span) => not (time - samples[i].time > span.back)
+      or distinct_times(samples[i..]) <= span.least_steps + 1
+  }
+}
+
+// Whether that window is exactly `samples[start..]`.
+pub spec fn Reach.starts_at(self, samples: [Sample], time: F64, start: Int) -> Bool {
+  0 <= start <= samples.size
+    and every i in 0..samples.size { (i >= start) == @takes(samples, time, i) }
+}
+
+// Whether `kept` is exactly that window.
+pub spec fn Reach.keeps(self, kept: [Sample], samples: [Sample], time: F64) -> Bool {
+  start = samples.size - kept.size
+  @starts_at(samples, time, start) and identical(kept, samples[start..])
+}
+
+// Whether `samples[later]` comes too late to be in the window for `samples[i]`.
+pub spec fn Reach.is_beyond(self, samples: [Sample], i: Int, later: Int) -> Bool {
+  require 0 <= i < later < samples.size
+
+  match self {
+    :counted(count) => later - i > count.delay
+    :timed(span) => span.ahead == 0.0 or samples[later].time - samples[i].time > span.ahead
   }
 }

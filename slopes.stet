@@ -10,6 +10,8 @@ must not panic
 import ./fit { is_in_order }
 import ./reach { Count, Reach, Span }
 
+part proofs/windows
+
 pub type Sample = fit.Sample
 pub type Estimate = fit.Estimate
 
@@ -134,6 +136,10 @@ fn Settings.is_gap(self, from: F64, to: F64) -> Bool {
 // The estimate for `samples[at]`, whose window ends where `samples` do.
 fn Settings.estimate(self, samples: [Sample], at: Int) -> Estimate {
   require 0 <= at < samples.size
+  proved require is_in_order(samples)
+  proved require if @reach is :counted(count) { samples.size - at <= count.size }
+
+  claim @gives(result, samples, at)
 
   start = @reach.start(samples, samples[at].time)
   fit.estimate(samples[start..], at - start, @degree)
@@ -143,6 +149,11 @@ fn Settings.estimate(self, samples: [Sample], at: Int) -> Estimate {
 // come at `now`. No later window starts any earlier.
 fn Settings.trim(self, edit window: List<Sample>, pending: Size, now: F64) {
   require pending <= window.size
+  proved require is_in_order(window)
+  proved require if @reach is :counted(count) { pending <= count.size }
+
+  claim pending <= window.size and window.is_empty() == (old window).is_empty()
+  claim @reach.keeps(window, old window, earliest_time(old window, pending, now))
 
   earliest = if pending > 0 { window[window.size - pending].time } else { now }
   window.remove_range(0, @reach.start(window, earliest))
@@ -156,17 +167,29 @@ pub type Smoother {
   pub readonly pending: Size = 0,
   // The latest time that a sample has had or that has been told. No sample may be earlier.
   now: F64 = -F64.infinity(),
+  // Every sample since the last gap. Only claims have this, so it takes no memory.
+  run: ProofOnly<List<Sample>> = proof_only([]),
 } where pending <= window.size
-  claim if @settings.reach is :counted(count) {
-    @pending <= count.delay and @window.size <= count.size
+  claim is_in_order(@run) and has_no_gap(@run, @settings.max_step)
+  claim not @now.is_nan() and every sample in @run { sample.time <= @now }
+
+  // Just one window is kept, which is that of the next estimate.
+  claim @settings.reach.keeps(@window, @run, earliest_time(@window, @pending, @now))
+  claim @window.is_empty() == @run.is_empty()
+  claim if @settings.reach is :counted(count) { @window.size <= count.size }
+
+  // No estimate is overdue.
+  claim match @settings.reach {
+    :counted(count) => @pending <= count.delay
+    :timed(span) => every sample in @window[@window.size - @pending..] {
+      span.ahead > 0.0 and not (@now - sample.time > span.ahead)
+    }
   }
-  claim is_in_order(@window) and has_no_gap(@window, @settings.max_step)
-  claim not @now.is_nan() and every sample in @window { sample.time <= @now }
 
 pub fn Smoother.new(options: Options) -> Smoother fails OptionsError {
   claim succeeds == options.are_usable()
   claim if fails OptionsError(error) { options.has_fault(error) }
-  claim if succeeds { result.pending == 0 and result.window.is_empty() }
+  claim if succeeds { identical(result, Smoother { settings: result.settings }) }
   claim if succeeds { result.settings.follow(options) }
 
   Smoother { settings: Settings.new(options) }
@@ -174,6 +197,11 @@ pub fn Smoother.new(options: Options) -> Smoother fails OptionsError {
 
 // Makes a smoother whose window and delay are measured in time.
 pub fn Smoother.timed(options: TimeOptions) -> Smoother fails TimeOptionsError {
+  claim succeeds == options.are_usable()
+  claim if fails TimeOptionsError(error) { options.has_fault(error) }
+  claim if succeeds { identical(result, Smoother { settings: result.settings }) }
+  claim if succeeds { result.settings.follow_timed(options) }
+
   Smoother { settings: Settings.timed(options) }
 }
 
@@ -193,34 +221,26 @@ pub fn Smoother.push(edit self, time: F64, value: F64) -> List<Estimate> fails S
     identical(answered(result) + @waiting(), (old self).waiting() + [Sample { time, value }])
   }
 
-  // The window is the latest samples since the last gap.
-  spec all = old @window + [Sample { time, value }]
-  spec is_joined = has_no_gap(all, (old @settings).max_step)
+  // The sample joins those since the last gap, or is the first after a new one.
+  spec is_joined = not (old self).is_gap_before(time)
 
-  claim if succeeds and @settings.reach is :counted(count) {
-    identical(@window[..], all.last_items(if is_joined { count.size } else { 1 }))
-      and @pending == min(if is_joined { old @pending + 1 } else { 1 }, count.delay)
+  claim if succeeds {
+    identical(@run, (if is_joined { old @run } else { [] }) + [Sample { time, value }])
   }
 
-  // Each estimate is made from the window on its own side of the gap.
-  spec released = if is_joined { 0 } else { old @pending }
-
-  claim if succeeds and @settings.reach is :counted(_) {
-    every i, estimate in result {
-      identical(
-        estimate,
-        if i < released {
-          (old self).estimate_at(i - released)
-        } else {
-          @estimate_at(-1 - @pending)
-        },
-      )
+  // An estimate comes as soon as the delay has passed, and no sooner.
+  claim if succeeds {
+    match @settings.reach {
+      :counted(count) => @pending == min(if is_joined { old @pending + 1 } else { 1 }, count.delay)
+      :timed(span) => (@pending == 0) == (span.ahead == 0.0)
+        and every i in 0..old @pending { (i < result.size) == (old self).is_due(i, time) }
     }
   }
 
-  claim if succeeds and @settings.reach is :counted(_) {
+  // Those that this time made due are fitted without this sample, and any other is fitted with it.
+  claim if succeeds {
     every i, estimate in result {
-      estimate.describes(if i < released { old @window } else { @window })
+      if (old self).is_due(i, time) { (old self).gives(estimate, i) } else { @gives(estimate, -1) }
     }
   }
 
@@ -242,8 +262,18 @@ pub fn Smoother.advance_to(edit self, time: F64) -> List<Estimate> fails SampleE
   claim fails == not time.is_finite()
   claim if fails SampleError(reason) { reason is :time_not_finite }
   claim if fails or time < old @now { identical(self, old self) } else { identical(@now, time) }
+  claim identical(@settings, old @settings)
   claim if succeeds {
     identical(answered(result) + @waiting(), (old self).waiting())
+  }
+
+  claim if succeeds {
+    every i, estimate in result { (old self).gives(estimate, i) }
+  }
+
+  claim if succeeds and time >= old @now {
+    identical(@run, if (old self).is_gap_before(time) { [] } else { old @run })
+      and every i in 0..old @pending { (i < result.size) == (old self).is_due(i, time) }
   }
 
   if not time.is_finite() { fail :time_not_finite }
@@ -262,10 +292,25 @@ pub fn Smoother.advance_to(edit self, time: F64) -> List<Estimate> fails SampleE
 
 // Moves the window on by one sample, and returns the estimate that can't wait for any more.
 fn Smoother.add(edit self, sample: Sample) -> Estimate? {
-  proved require is_in_order(@window + [sample])
-  proved require has_no_gap(@window + [sample], @settings.max_step)
+  proved require identical(sample.time, @now) and not @is_gap_before(@now)
 
+  claim identical(@settings, old @settings) and identical(@now, old @now)
+  claim identical(@run, old @run + [sample])
+  claim (result is none) == @settings.reach.can_wait(old @pending)
+  claim @pending == old @pending + if result is none { 1 } else { 0 }
+  claim if result is some(estimate) { @gives(estimate, -1) }
+
+  spec earliest = earliest_time(@window, @pending, @now)
+  proof reach.longer_run_skips_too(
+    @settings.reach,
+    @run,
+    @run.size - @window.size,
+    earliest,
+    sample,
+  )
   @window.push(sample)
+  @run = proof_only(@run + [sample])
+  proof kept_are_enough(@settings, @window, @run, earliest)
   var due: Estimate? = none
   if @settings.reach.can_wait(@pending) {
     @pending += 1
@@ -280,7 +325,21 @@ fn Smoother.add(edit self, sample: Sample) -> Estimate? {
 // Answers the oldest `count` of the pending samples, and moves the time on to `now`.
 fn Smoother.release(edit self, count: Int, now: F64) -> List<Estimate> {
   require 0 <= count <= @pending
+  proved require @now <= now
+  proved require if @settings.reach is :timed(span) {
+    every sample in @waiting()[count..] { not (now - sample.time > span.ahead) }
+  }
 
+  claim identical(self, Smoother {
+    ..old self,
+    window: @window,
+    pending: old @pending - count,
+    now,
+  })
+
+  claim result.size == count and every i, estimate in result { (old self).gives(estimate, i) }
+
+  proof kept_are_enough(@settings, @window, @run, earliest_time(@window, @pending, @now))
   first = @window.size - @pending
   estimates = List.filled_by(count, i => @settings.estimate(@window, first + i))
   @pending -= count
@@ -293,11 +352,8 @@ fn Smoother.release(edit self, count: Int, now: F64) -> List<Estimate> {
 // end of the data. If more samples follow, their fits still use the earlier ones.
 pub fn Smoother.flush(edit self) -> List<Estimate> {
   claim identical(answered(result), (old self).waiting())
-  claim every i, estimate in result { identical(estimate, (old self).estimate_at(i - result.size)) }
-  claim if @settings.reach is :counted(_) {
-    (every estimate in result { estimate.describes(old @window) })
-      and identical(self, Smoother { ..old self, pending: 0 })
-  }
+  claim every i, estimate in result { (old self).gives(estimate, i) }
+  claim identical(self, Smoother { ..old self, window: @window, pending: 0 })
 
   @release(@pending, @now)
 }
@@ -307,16 +363,14 @@ pub fn Smoother.flush(edit self) -> List<Estimate> {
 // before a time that was told.
 pub fn Smoother.declare_gap(edit self) -> List<Estimate> {
   claim identical(answered(result), (old self).waiting())
-  claim every i, estimate in result { identical(estimate, (old self).estimate_at(i - result.size)) }
-  claim if @settings.reach is :counted(_) {
-    every estimate in result { estimate.describes(old @window) }
-  }
+  claim every i, estimate in result { (old self).gives(estimate, i) }
 
   // Nothing is remembered, so nothing can reach a later fit.
   claim identical(self, Smoother { settings: old @settings })
 
   estimates = @flush()
   @window.clear()
+  @run = proof_only([])
   @now = -F64.infinity()
   estimates
 }
@@ -333,13 +387,7 @@ pub fn smooth(samples: [Sample], options: Options) -> List<Estimate>
     fails OptionsError | BadSample {
   claim succeeds == (options.are_usable() and is_good_series(samples))
   claim if fails OptionsError(error) { options.has_fault(error) }
-
-  // The sample that's blamed is the first bad one.
-  claim if fails BadSample { index, reason } {
-    0 <= index < samples.size
-      and is_good_series(samples[..index])
-      and has_fault(samples[index], latest_time(samples[..index]), reason)
-  }
+  claim if fails BadSample { index, reason } { is_first_bad(samples, index, reason) }
 
   claim if succeeds { identical(answered(result), samples) }
 
@@ -356,39 +404,95 @@ pub fn smooth(samples: [Sample], options: Options) -> List<Estimate>
     }
   }
 
-  claim if succeeds and options.max_step is some(longest) {
-    every estimate in result {
-      every i in 1..samples.size {
-        (before, after) = (samples[i - 1].time, samples[i].time)
-        if after - before > longest {
-          estimate.window_end <= before or after <= estimate.window_start
-        }
-      }
-    }
+  claim if succeeds {
+    every estimate in result { spans_no_gap(estimate, samples, options.max_step) }
   }
 
-  smooth_with(samples, Settings.new(options))
+  settings = Settings.new(options)
+  estimates = smooth_with(samples, settings)
+  prove every i, estimate in estimates { settings.bound(estimate, samples) } by {
+    windows_are_bounded(settings, estimate, samples, i)
+  }
+
+  prove every i, estimate in estimates { options.calls_for(estimate, samples, i) } by {
+    counted_windows_agree(settings, options, estimate, samples, i)
+  }
+
+  estimates
 }
 
 // Does what `smooth` does, with a window and a delay that are measured in time.
 pub fn smooth_timed(samples: [Sample], options: TimeOptions) -> List<Estimate>
     fails TimeOptionsError | BadSample {
-  smooth_with(samples, Settings.timed(options))
+  claim succeeds == (options.are_usable() and is_good_series(samples))
+  claim if fails TimeOptionsError(error) { options.has_fault(error) }
+  claim if fails BadSample { index, reason } { is_first_bad(samples, index, reason) }
+  claim if succeeds { identical(answered(result), samples) }
+
+  // Each estimate is the fit of the chosen degree, through the window that the options call for.
+  claim if succeeds { Settings.timed(options).follow_timed(options) }
+  claim if succeeds {
+    every i, estimate in result { Settings.timed(options).call_for(estimate, samples, i) }
+  }
+
+  // Whatever those windows are, none looks too far ahead, and each lies on one side of every gap.
+  claim if succeeds {
+    every estimate in result {
+      estimate.window_start <= estimate.time <= estimate.window_end
+        and estimate.window_end - estimate.time <= options.ahead
+        and spans_no_gap(estimate, samples, options.max_step)
+    }
+  }
+
+  settings = Settings.timed(options)
+  estimates = smooth_with(samples, settings)
+  prove every i, estimate in estimates { settings.bound(estimate, samples) } by {
+    windows_are_bounded(settings, estimate, samples, i)
+  }
+
+  estimates
 }
 
 fn smooth_with(samples: [Sample], settings: Settings) -> List<Estimate> fails BadSample {
+  claim succeeds == is_good_series(samples)
+  claim if fails BadSample { index, reason } { is_first_bad(samples, index, reason) }
+  claim if succeeds { identical(answered(result), samples) }
+  claim if succeeds {
+    every i, estimate in result { settings.call_for(estimate, samples, i) }
+  }
+
   var smoother = Smoother { settings }, estimates = List<Estimate>()
   for index, sample in samples {
-    invariant identical(answered(estimates) + smoother.waiting(), samples[..index])
-    invariant identical(smoother.window.last(), samples[..index].last())
+    invariant identical(smoother.settings, settings)
+    invariant is_good_series(samples[..index])
     invariant identical(smoother.now, latest_time(samples[..index]))
+    invariant identical(answered(estimates) + smoother.waiting(), samples[..index])
     invariant estimates.size == index - smoother.pending
+    invariant smoother.has_read(samples, index)
+    invariant every i, estimate in estimates { settings.call_for(estimate, samples, i) }
 
+    spec before = smoother
     due = smoother.push(sample.time, sample.value) catch reason { fail BadSample { index, reason } }
+    prove smoother.has_read(samples, index + 1)
+    prove every i, estimate in due { settings.call_for(estimate, samples, estimates.size + i) } by {
+      if before.is_due(i, sample.time) {
+        answered_when_past(before, samples, index, estimate, i)
+      } else {
+        prove i == due.size - 1
+        answered_at_once(smoother, samples, index + 1, estimate)
+      }
+    }
+
     estimates.append(due)
   }
 
-  estimates + smoother.flush()
+  spec at_end = smoother
+  last = smoother.flush()
+  prove every i, estimate in last { settings.call_for(estimate, samples, estimates.size + i) } by {
+    answered_when_past(at_end, samples, samples.size, estimate, i)
+  }
+
+  estimates + last
 }
 
 // The rest of this file defines the words that claims use.
@@ -401,11 +505,54 @@ pub spec fn answered(estimates: [Estimate]) -> [Sample] {
   estimates.map(estimate => Sample { time: estimate.time, value: estimate.raw })
 }
 
-// The estimate that the window alone gives for one of its samples. The latest is at -1.
-spec fn Smoother.estimate_at(self, from_end: Int) -> Estimate {
-  require -@window.size <= from_end < 0
+// Whether this is the estimate of `@waiting()[i]`, from all the samples since the last gap. The
+// sample that was answered last is at -1.
+spec fn Smoother.gives(self, estimate: Estimate, i: Int) -> Bool {
+  @settings.gives(estimate, @run, @run.size - @pending + i)
+}
 
-  @settings.estimate(@window, @window.size + from_end)
+// Whether this is the fit for `run[at]`, through exactly the samples of `run` that its window
+// takes.
+spec fn Settings.gives(self, estimate: Estimate, run: [Sample], at: Int) -> Bool {
+  start = run.size - estimate.window_size
+  0 <= start <= at < run.size
+    and @reach.starts_at(run, run[at].time, start)
+    and is_fit(estimate, run[start..], at - start, @degree)
+}
+
+spec fn is_fit(estimate: Estimate, window: [Sample], at: Int, degree: Int) -> Bool {
+  require 0 <= at < window.size, 0 <= degree <= Int.max_value()
+
+  window.size <= Size.max_items()
+    and identical(estimate, fit.estimate(window, at, degree))
+    and estimate.is_for(window[at])
+    and estimate.describes(window)
+}
+
+// Whether `@waiting()[i]` has to be answered, once no sample can come before `time`.
+spec fn Smoother.is_due(self, i: Int, time: F64) -> Bool {
+  if not (0 <= i < @pending) { return false }
+  @is_gap_before(time)
+    or (@settings.reach is :timed(span) and time - @waiting()[i].time > span.ahead)
+}
+
+spec fn Smoother.is_gap_before(self, time: F64) -> Bool {
+  @run.last() is some(last) and @settings.max_step is some(longest) and time - last.time > longest
+}
+
+// The earliest time that a sample without an estimate has, or may come to have.
+spec fn earliest_time(window: [Sample], pending: Int, now: F64) -> F64 {
+  if 0 < pending <= window.size { window[window.size - pending].time } else { now }
+}
+
+spec fn spans_no_gap(estimate: Estimate, samples: [Sample], max_step: F64?) -> Bool {
+  longest = max_step else return true
+  every i in 1..samples.size {
+    (before, after) = (samples[i - 1].time, samples[i].time)
+    if after - before > longest {
+      estimate.window_end <= before or after <= estimate.window_start
+    }
+  }
 }
 
 spec fn has_no_gap(samples: [Sample], max_step: F64?) -> Bool {
@@ -426,6 +573,30 @@ spec fn Options.has_fault(self, error: OptionsError) -> Bool {
     :delay_outside_window => @delay is :samples(count) and not (0 <= count < @window)
     :max_step_not_positive => @max_step is some(step) and not (step > 0.0)
   }
+}
+
+pub spec fn TimeOptions.are_usable(self) -> Bool {
+  @degree >= 0
+    and (@back.is_finite() and @back >= 0.0)
+    and (@ahead.is_finite() and @ahead >= 0.0)
+    and (if @least is some(least) { least >= 1 })
+    and (if @max_step is some(step) { step > 0.0 })
+}
+
+spec fn TimeOptions.has_fault(self, error: TimeOptionsError) -> Bool {
+  match error {
+    :negative_degree => @degree < 0
+    :invalid_back => not @back.is_finite() or @back < 0.0
+    :invalid_ahead => not @ahead.is_finite() or @ahead < 0.0
+    :least_too_small => @least is some(least) and least < 1
+    :max_step_not_positive => @max_step is some(step) and not (step > 0.0)
+  }
+}
+
+spec fn is_first_bad(samples: [Sample], index: Int, reason: SampleError) -> Bool {
+  0 <= index < samples.size
+    and is_good_series(samples[..index])
+    and has_fault(samples[index], latest_time(samples[..index]), reason)
 }
 
 spec fn is_good_series(samples: [Sample]) -> Bool {
@@ -457,6 +628,40 @@ spec fn Settings.follow(self, options: Options) -> Bool {
     and identical(@max_step, options.max_step)
 }
 
+spec fn Settings.follow_timed(self, options: TimeOptions) -> Bool {
+  @reach is :timed(span)
+    and identical(span.back, options.back)
+    and identical(span.ahead, options.ahead)
+    and span.least_steps + 1 == (options.least else options.degree + 1)
+    and @degree == options.degree
+    and identical(@max_step, options.max_step)
+}
+
+// Whether this is the estimate that these settings call for at `samples[i]`.
+spec fn Settings.call_for(self, estimate: Estimate, samples: [Sample], i: Int) -> Bool {
+  require 0 <= i < samples.size
+
+  start = run_start(samples, @max_step, i)
+  @gives(estimate, samples[start..@window_end(samples, i, i + 1)], i - start)
+}
+
+// The first index from `end` on that's too late for the window of `samples[i]`, or is past a gap.
+spec fn Settings.window_end(self, samples: [Sample], i: Int, end: Int) -> Int {
+  require 0 <= i < end <= samples.size
+
+  claim end <= result <= samples.size and @is_past(samples, i, result)
+  claim every j in end..result { not @is_past(samples, i, j) }
+  decreases samples.size - end
+
+  if @is_past(samples, i, end) { end } else { @window_end(samples, i, end + 1) }
+}
+
+spec fn Settings.is_past(self, samples: [Sample], i: Int, later: Int) -> Bool {
+  require 0 <= i < later
+
+  is_boundary(samples, @max_step, later) or @reach.is_beyond(samples, i, later)
+}
+
 // Whether this is the estimate that these options call for at `samples[i]`.
 spec fn Options.calls_for(self, estimate: Estimate, samples: [Sample], i: Int) -> Bool {
   require @are_usable(), 0 <= i < samples.size <= 1 << 48
@@ -471,8 +676,8 @@ spec fn Options.calls_for(self, estimate: Estimate, samples: [Sample], i: Int) -
 spec fn Options.window_for(self, samples: [Sample], i: Int) -> (Int, Int) {
   require 0 <= i < samples.size
 
-  end = min(i + 1 + @delay_in_samples(), @run_end(samples, i))
-  (max(end - @window, @run_start(samples, i)), end)
+  end = min(i + 1 + @delay_in_samples(), run_end(samples, @max_step, i))
+  (max(end - @window, run_start(samples, @max_step, i)), end)
 }
 
 spec fn Options.delay_in_samples(self) -> Int {
@@ -484,27 +689,27 @@ spec fn Options.delay_in_samples(self) -> Int {
 }
 
 // Gaps divide a series into runs. `samples[i]` is in the one from run_start up to run_end.
-spec fn Options.run_start(self, samples: [Sample], i: Int) -> Int {
+spec fn run_start(samples: [Sample], max_step: F64?, i: Int) -> Int {
   require 0 <= i < samples.size
 
-  claim 0 <= result <= i and @is_boundary(samples, result)
-  claim every j in result + 1..=i { not @is_boundary(samples, j) }
+  claim 0 <= result <= i and is_boundary(samples, max_step, result)
+  claim every j in result + 1..=i { not is_boundary(samples, max_step, j) }
 
-  if @is_boundary(samples, i) { i } else { @run_start(samples, i - 1) }
+  if is_boundary(samples, max_step, i) { i } else { run_start(samples, max_step, i - 1) }
 }
 
-spec fn Options.run_end(self, samples: [Sample], i: Int) -> Int {
+spec fn run_end(samples: [Sample], max_step: F64?, i: Int) -> Int {
   require 0 <= i < samples.size
 
-  claim i < result <= samples.size and @is_boundary(samples, result)
-  claim every j in i + 1..result { not @is_boundary(samples, j) }
+  claim i < result <= samples.size and is_boundary(samples, max_step, result)
+  claim every j in i + 1..result { not is_boundary(samples, max_step, j) }
   decreases samples.size - i
 
-  if @is_boundary(samples, i + 1) { i + 1 } else { @run_end(samples, i + 1) }
+  if is_boundary(samples, max_step, i + 1) { i + 1 } else { run_end(samples, max_step, i + 1) }
 }
 
 // Whether there's a gap, or an end of the series, just before index i.
-spec fn Options.is_boundary(self, samples: [Sample], i: Int) -> Bool {
+spec fn is_boundary(samples: [Sample], max_step: F64?, i: Int) -> Bool {
   not (0 < i < samples.size)
-    or (@max_step is some(longest) and samples[i].time - samples[i - 1].time > longest)
+    or (max_step is some(longest) and samples[i].time - samples[i - 1].time > longest)
 }

@@ -8,6 +8,11 @@ fn slopes_of(estimates: [Estimate]) -> List<F64?> {
   estimates.map(estimate => estimate.slope.map(slope => slope.round_to(9)))
 }
 
+// A Smoother has no `==`, because of the field that only claims use. These are all of the others.
+fn Smoother.state(self) -> (Settings, List<Sample>, Int, F64) {
+  (@settings, @window, @pending, @now)
+}
+
 // Pushes a reading of the parabola t * t at each time.
 fn Smoother.feed(edit self, times: [F64]) -> List<Estimate> {
   var estimates = List<Estimate>()
@@ -61,7 +66,7 @@ test "a refused sample changes nothing" {
   expect smoother.push(bad, 0.0) fails :time_not_finite
   expect smoother.push(4.0, bad) fails :value_not_finite
   expect smoother.push(2.5, 0.0) fails :out_of_order
-  expect smoother == before
+  expect smoother.state() == before.state()
 }
 
 test "options that couldn't work are refused" {
@@ -206,7 +211,7 @@ test "a time that has passed, or isn't finite, changes nothing" {
   expect smoother.advance_to(1.5).is_empty()
   bad = each(F64.nan(), F64.infinity(), -F64.infinity())
   expect smoother.advance_to(bad) fails :time_not_finite
-  expect smoother == before
+  expect smoother.state() == before.state()
 }
 
 // Each estimate's time and value, and its window's start, end and size.

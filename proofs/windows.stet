@@ -1,0 +1,159 @@
+// Why the samples that are kept give the same fits as all of those since the last gap.
+part of slopes
+
+proof fn kept_are_enough(settings: Settings, window: [Sample], run: [Sample], earliest: F64) {
+  spec dropped = run.size - window.size
+
+  require settings.reach.skips(run, earliest, run.size - window.size)
+  require identical(window, run[run.size - window.size..])
+
+  claim every time: F64 {
+    every start in 0..=window.size {
+      if earliest <= time and settings.reach.starts_at(window, time, start) {
+        settings.reach.starts_at(run, time, dropped + start)
+      }
+    }
+  } by {
+    reach.later_time_skips_too(settings.reach, run, dropped, earliest, time)
+    reach.skipped_are_not_missed(settings.reach, run, dropped, time, start)
+  }
+
+  claim every estimate: Estimate {
+    every at in 0..window.size {
+      if earliest <= window[at].time and settings.gives(estimate, window, at) {
+        settings.gives(estimate, run, dropped + at)
+      }
+    }
+  } by {
+    spec start = window.size - estimate.window_size
+    reach.later_time_skips_too(settings.reach, run, dropped, earliest, window[at].time)
+    reach.skipped_are_not_missed(settings.reach, run, dropped, window[at].time, start)
+    prove identical(window[start..], run[dropped + start..])
+  }
+}
+
+// Whether this smoother has been given `samples[..count]`, and has answered none too soon or too
+// late.
+spec fn Smoother.has_read(self, samples: [Sample], count: Int) -> Bool {
+  if not (0 < count <= samples.size) { return count == 0 and @run.is_empty() }
+  identical(@run[..], samples[run_start(samples, @settings.max_step, count - 1)..count])
+    and (if @settings.reach is :counted(counted) { @pending == min(counted.delay, @run.size) })
+}
+
+proof fn answered_when_past(
+  smoother: Smoother,
+  samples: [Sample],
+  count: Int,
+  estimate: Estimate,
+  i: Int,
+) {
+  require 0 < count <= samples.size, 0 <= i < smoother.pending, smoother.has_read(samples, count)
+  require smoother.gives(estimate, i),
+    count == samples.size or smoother.is_due(i, samples[count].time)
+
+  spec at = count - smoother.pending + i
+
+  claim smoother.settings.call_for(estimate, samples, at)
+
+  settings = smoother.settings
+  start = run_start(samples, settings.max_step, count - 1)
+  prove start <= at
+  prove run_start(samples, settings.max_step, at) == start
+  prove identical(smoother.waiting()[i], samples[at])
+  prove settings.is_past(samples, at, count)
+  prove every j in at + 1..count { not settings.is_past(samples, at, j) } by {
+    prove identical(smoother.run[j - start], samples[j])
+    prove samples[j].time <= smoother.now
+    prove not is_boundary(samples, settings.max_step, j)
+    prove if settings.reach is :timed(span) {
+      span.ahead > 0.0 and not (smoother.now - samples[at].time > span.ahead)
+    }
+
+    if settings.reach is :timed(span) {
+      later_is_further(samples[at].time, samples[j].time, smoother.now, span.ahead)
+    }
+
+    prove if settings.reach is :timed(span) {
+      not (samples[j].time - samples[at].time > span.ahead)
+    }
+  }
+
+  prove settings.window_end(samples, at, at + 1) == count
+}
+
+proof fn answered_at_once(smoother: Smoother, samples: [Sample], count: Int, estimate: Estimate) {
+  require 0 < count <= samples.size, smoother.has_read(samples, count)
+  require smoother.gives(estimate, -1), not smoother.settings.reach.can_wait(smoother.pending)
+
+  spec at = count - smoother.pending - 1
+
+  claim at >= 0 and smoother.settings.call_for(estimate, samples, at)
+
+  settings = smoother.settings
+  start = run_start(samples, settings.max_step, count - 1)
+  prove start <= at
+  prove run_start(samples, settings.max_step, at) == start
+  prove if settings.reach is :timed(_) { smoother.pending == 0 }
+  prove settings.is_past(samples, at, count)
+  prove every j in at + 1..count { not settings.is_past(samples, at, j) }
+  prove settings.window_end(samples, at, at + 1) == count
+}
+
+spec fn Settings.bound(self, estimate: Estimate, samples: [Sample]) -> Bool {
+  estimate.window_start <= estimate.time <= estimate.window_end
+    and spans_no_gap(estimate, samples, @max_step)
+    and match @reach {
+      :counted(count) => 1 <= estimate.window_size <= count.size
+      :timed(span) => estimate.window_end - estimate.time <= span.ahead
+    }
+}
+
+proof fn windows_are_bounded(settings: Settings, estimate: Estimate, samples: [Sample], i: Int) {
+  require 0 <= i < samples.size, is_good_series(samples), settings.call_for(estimate, samples, i)
+
+  claim settings.bound(estimate, samples)
+
+  first = run_start(samples, settings.max_step, i)
+  end = settings.window_end(samples, i, i + 1)
+  start = end - estimate.window_size
+  run = samples[first..end]
+  prove first <= start <= i
+  prove identical(run[start - first..], samples[start..end])
+  prove identical(estimate.time, samples[i].time)
+  prove identical(estimate.window_start, samples[start].time)
+  prove identical(estimate.window_end, samples[end - 1].time)
+  prove every j in start + 1..end { not is_boundary(samples, settings.max_step, j) }
+  prove settings.reach.takes(run, samples[i].time, start - first)
+  prove if end - 1 > i { not settings.is_past(samples, i, end - 1) }
+}
+
+proof fn counted_windows_agree(
+  settings: Settings,
+  options: Options,
+  estimate: Estimate,
+  samples: [Sample],
+  i: Int,
+) {
+  require options.are_usable(), settings.follow(options)
+  require 0 <= i < samples.size <= 1 << 48, settings.call_for(estimate, samples, i)
+
+  claim options.calls_for(estimate, samples, i)
+
+  first = run_start(samples, settings.max_step, i)
+  end = settings.window_end(samples, i, i + 1)
+  start = end - estimate.window_size
+  run = samples[first..end]
+  prove end == min(i + 1 + options.delay_in_samples(), run_end(samples, options.max_step, i))
+  prove settings.reach.takes(run, samples[i].time, start - first)
+  prove if start > first {
+    not settings.reach.takes(run, samples[i].time, start - first - 1)
+  }
+
+  prove start == max(end - options.window, first)
+  prove identical(run[start - first..], samples[start..end])
+}
+
+// Rounding can't bring a later time nearer.
+proof fn later_is_further(from: F64, time: F64, later: F64, length: F64) {
+  claim if time <= later and length >= 0.0 and time - from > length { later - from > length }
+}
