@@ -42,3 +42,50 @@ pub fn accept_then_flush(window: Window, calls: [Call]) -> (List<Sample>, List<E
 
   (accepted, estimates + smoother.flush())
 }
+
+// Two smoothers get the same calls, except that only one is told the time. They give the same
+// estimates. Neither gets a sample that's bad or that breaks the promise.
+pub fn told_and_untold(window: Window, calls: [Call]) -> (List<Estimate>, List<Estimate>) {
+  claim succeeds == window.is_usable()
+  claim if succeeds { identical(result.0, result.1) }
+
+  var told = window.smoother(), untold = copy told
+  var of_told = List<Estimate>(), of_untold = List<Estimate>()
+  spec var early = List<Estimate>()
+  for call in calls {
+    invariant identical(of_told[..], of_untold + early) and told.is_ahead_of(untold, early)
+
+    spec (was_told, was_untold) = (told, untold)
+    match call {
+      :push(sample) => {
+        told_due = told.push(sample.time, sample.value) catch _ { continue }
+        untold_due = untold.push(sample.time, sample.value)
+        proof slopes.pushing_catches_up(
+          was_told, was_untold, early, sample, told, told_due, untold, untold_due,
+        )
+        spec early = []
+        of_told.append(told_due)
+        of_untold.append(untold_due)
+      }
+      :advance_to(time) => {
+        due = told.advance_to(time) catch _ { continue }
+        proof slopes.telling_keeps_ahead(was_told, told, due, untold, early)
+        spec early += due
+        of_told.append(due)
+      }
+      :flush | :declare_gap => {
+        told_due = if call is :flush { told.flush() } else { told.declare_gap() }
+        untold_due = if call is :flush { untold.flush() } else { untold.declare_gap() }
+        proof slopes.flushing_catches_up(was_told, was_untold, early, told_due, untold_due)
+        spec early = []
+        of_told.append(told_due)
+        of_untold.append(untold_due)
+      }
+    }
+  }
+
+  spec (was_told, was_untold) = (told, untold)
+  (told_due, untold_due) = (told.flush(), untold.flush())
+  proof slopes.flushing_catches_up(was_told, was_untold, early, told_due, untold_due)
+  (of_told + told_due, of_untold + untold_due)
+}

@@ -10,7 +10,7 @@ must not panic
 import ./fit { is_in_order }
 import ./reach { Count, Reach, Span }
 
-part proofs/windows
+part proofs/windows, proofs/telling
 
 pub type Sample = fit.Sample
 pub type Estimate = fit.Estimate
