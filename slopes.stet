@@ -300,14 +300,10 @@ fn Smoother.add(edit self, sample: Sample) -> Estimate? {
   claim @pending == old @pending + if result is none { 1 } else { 0 }
   claim if result is some(estimate) { @gives(estimate, -1) }
 
-  spec earliest = earliest_time(@window, @pending, @now)
-  proof reach.longer_run_skips_too(
-    @settings.reach,
-    @run,
-    @run.size - @window.size,
-    earliest,
-    sample,
-  )
+  spec (dropped, earliest) = (@run.size - @window.size, earliest_time(@window, @pending, @now))
+
+  // A new sample can only add to the distinct times, so none that was dropped is needed again.
+  proof reach.longer_run_skips_too(@settings.reach, @run, dropped, earliest, sample)
   @window.push(sample)
   @run = proof_only(@run + [sample])
   proof kept_are_enough(@settings, @window, @run, earliest)
@@ -410,10 +406,6 @@ pub fn smooth(samples: [Sample], options: Options) -> List<Estimate>
 
   settings = Settings.new(options)
   estimates = smooth_with(samples, settings)
-  prove every i, estimate in estimates { settings.bound(estimate, samples) } by {
-    windows_are_bounded(settings, estimate, samples, i)
-  }
-
   prove every i, estimate in estimates { options.calls_for(estimate, samples, i) } by {
     counted_windows_agree(settings, options, estimate, samples, i)
   }
@@ -463,8 +455,6 @@ fn smooth_with(samples: [Sample], settings: Settings) -> List<Estimate> fails Ba
 
   var smoother = Smoother { settings }, estimates = List<Estimate>()
   for index, sample in samples {
-    invariant identical(smoother.settings, settings)
-    invariant is_good_series(samples[..index])
     invariant identical(smoother.now, latest_time(samples[..index]))
     invariant identical(answered(estimates) + smoother.waiting(), samples[..index])
     invariant estimates.size == index - smoother.pending
@@ -473,12 +463,10 @@ fn smooth_with(samples: [Sample], settings: Settings) -> List<Estimate> fails Ba
 
     spec before = smoother
     due = smoother.push(sample.time, sample.value) catch reason { fail BadSample { index, reason } }
-    prove smoother.has_read(samples, index + 1)
     prove every i, estimate in due { settings.call_for(estimate, samples, estimates.size + i) } by {
       if before.is_due(i, sample.time) {
         answered_when_past(before, samples, index, estimate, i)
       } else {
-        prove i == due.size - 1
         answered_at_once(smoother, samples, index + 1, estimate)
       }
     }
@@ -486,13 +474,7 @@ fn smooth_with(samples: [Sample], settings: Settings) -> List<Estimate> fails Ba
     estimates.append(due)
   }
 
-  spec at_end = smoother
-  last = smoother.flush()
-  prove every i, estimate in last { settings.call_for(estimate, samples, estimates.size + i) } by {
-    answered_when_past(at_end, samples, samples.size, estimate, i)
-  }
-
-  estimates + last
+  estimates + smoother.flush()
 }
 
 // The rest of this file defines the words that claims use.

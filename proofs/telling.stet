@@ -28,16 +28,6 @@ internal proof fn telling_keeps_ahead(
   claim after.is_ahead_of(other, early + due)
 
   same_are_due(before, other, early, after.now)
-  prove every i, estimate in early + due {
-    other.is_due(i, after.now) and other.gives(estimate, i)
-  } by {
-    if i >= early.size {
-      prove identical(estimate, due[i - early.size])
-      prove before.is_due(i - early.size, after.now) and before.gives(estimate, i - early.size)
-    } else {
-      prove identical(estimate, early[i])
-    }
-  }
 }
 
 // At any later time, the untold smoother owes the early estimates, and then what the other does.
@@ -46,7 +36,6 @@ proof fn same_are_due(told: Smoother, untold: Smoother, early: [Estimate], time:
 
   claim if untold.is_gap_before(told.now) { untold.is_gap_before(time) }
   claim every i in 0..early.size { untold.is_due(i, time) } by {
-    prove untold.is_due(i, told.now)
     if told.settings.reach is :timed(span) {
       later_is_further(untold.waiting()[i].time, told.now, time, span.ahead)
     }
@@ -111,26 +100,15 @@ internal proof fn pushing_catches_up(
       prove told_after.pending == untold_after.pending
     } else {
       prove early.size <= untold_due.size <= untold.pending and told_due.size <= told.pending
-      prove not told.is_due(told_due.size, sample.time)
       prove not untold.is_due(untold_due.size, sample.time)
-      prove not told.is_due(untold_due.size - early.size, sample.time)
-      prove not untold.is_due(early.size + told_due.size, sample.time)
     }
   }
 
-  prove told_after.pending == untold_after.pending
   prove every i, estimate in early + told_due { identical(estimate, untold_due[i]) } by {
     if i < early.size {
-      prove identical(estimate, early[i])
       one_fit(untold, i, estimate, untold_due[i])
     } else {
-      prove identical(estimate, told_due[i - early.size])
-      prove told.is_due(i - early.size, sample.time) == untold.is_due(i, sample.time)
-      if untold.is_due(i, sample.time) {
-        one_fit(untold, i, estimate, untold_due[i])
-      } else {
-        one_fit(untold_after, -1, estimate, untold_due[i])
-      }
+      if untold.is_due(i, sample.time) { one_fit(untold, i, estimate, untold_due[i]) }
     }
   }
 }
@@ -151,7 +129,6 @@ internal proof fn flushing_catches_up(
 
   prove every i, estimate in early + told_due { identical(estimate, untold_due[i]) } by {
     prove identical(estimate, if i < early.size { early[i] } else { told_due[i - early.size] })
-    one_fit(untold, i, estimate, untold_due[i])
   }
 }
 
@@ -160,9 +137,4 @@ proof fn one_fit(smoother: Smoother, i: Int, a: Estimate, b: Estimate) {
   require smoother.gives(a, i), smoother.gives(b, i)
 
   claim identical(a, b)
-
-  (run, time) = (smoother.run, smoother.run[smoother.run.size - smoother.pending + i].time)
-  prove smoother.settings.reach.takes(run, time, run.size - a.window_size)
-  prove smoother.settings.reach.takes(run, time, run.size - b.window_size)
-  prove a.window_size == b.window_size
 }

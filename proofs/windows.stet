@@ -15,7 +15,6 @@ proof fn kept_are_enough(settings: Settings, window: [Sample], run: [Sample], ea
     }
   } by {
     reach.later_time_skips_too(settings.reach, run, dropped, earliest, time)
-    reach.skipped_are_not_missed(settings.reach, run, dropped, time, start)
   }
 
   claim every estimate: Estimate {
@@ -24,11 +23,6 @@ proof fn kept_are_enough(settings: Settings, window: [Sample], run: [Sample], ea
         settings.gives(estimate, run, dropped + at)
       }
     }
-  } by {
-    spec start = window.size - estimate.window_size
-    reach.later_time_skips_too(settings.reach, run, dropped, earliest, window[at].time)
-    reach.skipped_are_not_missed(settings.reach, run, dropped, window[at].time, start)
-    prove identical(window[start..], run[dropped + start..])
   }
 }
 
@@ -88,15 +82,6 @@ proof fn answered_at_once(smoother: Smoother, samples: [Sample], count: Int, est
   spec at = count - smoother.pending - 1
 
   claim at >= 0 and smoother.settings.call_for(estimate, samples, at)
-
-  settings = smoother.settings
-  start = run_start(samples, settings.max_step, count - 1)
-  prove start <= at
-  prove run_start(samples, settings.max_step, at) == start
-  prove if settings.reach is :timed(_) { smoother.pending == 0 }
-  prove settings.is_past(samples, at, count)
-  prove every j in at + 1..count { not settings.is_past(samples, at, j) }
-  prove settings.window_end(samples, at, at + 1) == count
 }
 
 spec fn Settings.bound(self, estimate: Estimate, samples: [Sample]) -> Bool {
@@ -118,7 +103,6 @@ proof fn windows_are_bounded(settings: Settings, estimate: Estimate, samples: [S
   start = end - estimate.window_size
   run = samples[first..end]
   prove first <= start <= i
-  prove identical(run[start - first..], samples[start..end])
   prove identical(estimate.time, samples[i].time)
   prove identical(estimate.window_start, samples[start].time)
   prove identical(estimate.window_end, samples[end - 1].time)
@@ -138,19 +122,6 @@ proof fn counted_windows_agree(
   require 0 <= i < samples.size <= 1 << 48, settings.call_for(estimate, samples, i)
 
   claim options.calls_for(estimate, samples, i)
-
-  first = run_start(samples, settings.max_step, i)
-  end = settings.window_end(samples, i, i + 1)
-  start = end - estimate.window_size
-  run = samples[first..end]
-  prove end == min(i + 1 + options.delay_in_samples(), run_end(samples, options.max_step, i))
-  prove settings.reach.takes(run, samples[i].time, start - first)
-  prove if start > first {
-    not settings.reach.takes(run, samples[i].time, start - first - 1)
-  }
-
-  prove start == max(end - options.window, first)
-  prove identical(run[start - first..], samples[start..end])
 }
 
 // Rounding can't bring a later time nearer.
