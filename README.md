@@ -34,7 +34,45 @@ at 9 s: position 3.0, speed unknown
 ```
 The last sample is alone after a gap, so it has no speed. demo/main.stet is a longer example.
 
+## A window in time
+That window counts samples, which suits a steady rate, and puts a limit on the work and the memory.
+Choose a time window if the rate varies: on a log that goes from 100 to 2 samples a second, a count
+that's right for one part is noisy or blurred in the other. Choose one too if you need each estimate
+within a set time. This takes a quarter of a second each way:
+
+```stet
+import local/slopes { Estimate, Smoother, TimeOptions }
+
+fn show(estimates: [Estimate]) {
+  for found in estimates {
+    speed = found.slope.map(slope => slope.to_fixed(1)) else "unknown"
+    Console.print("at {found.time} s: speed {speed}, from {found.window_size} samples")
+  }
+}
+
+fn main() {
+  var smoother = Smoother.timed(TimeOptions { back: 0.25, ahead: 0.25 })
+  for (time, position) in [(0.0, 0.0), (0.1, 0.11), (0.2, 0.24), (0.3, 0.39), (1.0, 2.0), (1.5, 3.75)] {
+    show(smoother.push(time, position))
+  }
+
+  show(smoother.advance_to(2.0))  // The sensor has gone quiet, but the clock hasn't.
+}
+```
+```text
+at 0 s: speed 1.0, from 3 samples
+at 0.1 s: speed 1.2, from 4 samples
+at 0.2 s: speed 1.4, from 4 samples
+at 0.3 s: speed 1.6, from 3 samples
+at 1 s: speed 3.0, from 3 samples
+at 1.5 s: speed 4.0, from 3 samples
+```
+The last two samples have no others within a quarter of a second, so each takes in earlier times
+until it has the three that a parabola needs.
+
 ## Options
+A counted window takes `Options`.
+
 | Option | Meaning |
 |-|-|
 | `window` | The most samples in one fit, which must be more than the degree. More remove more noise, and blur quick changes more. |
@@ -42,15 +80,29 @@ The last sample is alone after a gap, so it has no speed. demo/main.stet is a lo
 | `degree` | 2 unless you say. 0 is a moving average, 1 adds a slope, and 2 or more add a curvature. |
 | `max_step` | Optional. A longer step between two samples is a gap. Leave some room above your usual step, since times are rounded. |
 
+A time window takes `TimeOptions`, which has `degree` and `max_step` too.
+
+| Option | Meaning |
+|-|-|
+| `back`, `ahead` | A sample is fitted to those no more than `back` before it and no more than `ahead` after it, however many they are, and never across a gap. Each must be finite and at least 0. Leave some room here too, since differences of times are compared with no slack. |
+| `least` | The least number of distinct times in a fit: the degree plus one unless you say, and at least 1. A window with fewer takes in earlier times, nearest first and each with all of its samples, until it has that many or meets a gap or the start. |
+
+`ahead` is also the delay. An estimate comes from the first call that brings a time more than `ahead`
+after its sample, or at a gap or a flush. With an `ahead` of 0, each sample is answered as it's
+added, so later samples of the same time aren't in its fit.
+
 ## Calls
 | Call | What it does |
 |-|-|
-| `Smoother.new(options)` | Makes a smoother, or fails with an `OptionsError`. |
-| `push(time, value)` | Adds a sample, and returns the estimates that are due. Times may repeat. It fails with a `SampleError` if the time goes back or a number isn't finite, and you can carry on. |
+| `Smoother.new(options)` | Makes a smoother with a counted window, or fails with an `OptionsError`. |
+| `Smoother.timed(options)` | Makes one with a time window, or fails with a `TimeOptionsError`. |
+| `push(time, value)` | Adds a sample, and returns the estimates that are due, oldest first. Times may repeat. It fails with a `SampleError` if the time goes back or a number isn't finite, and you can carry on. |
+| `advance_to(time)` | Tells the time without a sample, and returns the estimates that are now due. That's all of them if it's more than `max_step` after the latest sample, and short of that a counted window goes on waiting. You promise that no earlier sample will come, and `push` refuses one as `:out_of_order` until you call `declare_gap`. A time that has already passed does nothing, and one that isn't finite fails with a `SampleError`. |
 | `flush()` | Returns the estimates that are still pending. More samples may follow. |
 | `declare_gap()` | Flushes and starts afresh. The next sample may have any time. |
 | `pending` | How many samples are waiting for their estimates. |
 | `slopes.smooth(samples, options)` | Smooths a whole list of `Sample { time, value }`. It fails with an `OptionsError`, or a `BadSample` that has the index. |
+| `slopes.smooth_timed(samples, options)` | The same with a time window, and a `TimeOptionsError`. Both give what pushing each sample and then flushing gives. |
 
 ## An estimate
 | Field | Meaning |
@@ -63,18 +115,26 @@ The last sample is alone after a gap, so it has no speed. demo/main.stet is a lo
 
 At the start, and after a gap, the window is still filling, so the first estimates are noisier and
 may have no slope. Each estimate takes time in proportion to window × (degree + 1)²: about 0.5 µs
-for a quadratic through 9 samples, and 35 µs through 1,001. Only one window is kept in memory.
+for a quadratic through 9 samples, and 35 µs through 1,001. Only one window is kept in memory. A
+time window has no limit on its size, so it grows for as long as the samples' clock is stuck.
 
 ## What's proved
 The proofs say which samples are fitted, and when a result is given. That a value, slope, curvature
-or scatter is the right number is only tested.
+or scatter is the right number is only tested. Each line is for both kinds of window, unless it
+names one.
 - After any calls and then a flush, each accepted sample has exactly one estimate, in order, with
-  its own time and reading. The same holds for `smooth`, when it succeeds.
+  its own time and reading. The same holds for `smooth` and `smooth_timed`, when they succeed.
 - No fit spans a gap. Each estimate is made from one window alone, a window never holds a step
   longer than `max_step`, and `declare_gap` leaves nothing behind.
 - `smooth` fits each sample with the degree that you chose. Its window reaches forward by the delay
   and then back until it's full, and stops short only at a gap or an end of the series. No
   estimate's `window_start` and `window_end` are on opposite sides of a gap.
+- A time window fits each sample with the degree that you chose, to exactly the samples so far that
+  `back`, `ahead` and `least` call for. That holds in a stream and in `smooth_timed`.
+- Only one window is kept, and no sample that has been dropped is ever needed.
+- Telling the time changes no estimate. Two smoothers that get the same samples, flushes and declared
+  gaps give the same estimates by a final flush, whatever times one of them is told, so long as no
+  sample breaks the promise.
 - `window_start`, `window_end` and `window_size` are the first time, the last time and the size of
   the window that an estimate was made from.
 - A window with no more distinct times than the degree gives no slope and no curvature. A rate that
@@ -88,11 +148,17 @@ or scatter is the right number is only tested.
     since 1970, that covers readings of up to a billion.
   - Otherwise, up to degree 4, it's only proved that a rate is withheld just when the number that
     was worked out isn't finite. Above degree 4 it isn't proved.
-- A sample is answered as soon as the chosen number of later ones have come, or at a gap or a flush.
-- Options are refused exactly when the degree or the delay is negative or isn't less than the
-  window, or `max_step` isn't positive. A sample is refused exactly when its time goes back or a
-  number isn't finite, and a refused `push` changes nothing. The error names a fault that's really
-  there, and a `BadSample` has the index of the first bad sample.
+- In a counted window, a sample is answered as soon as the chosen number of later ones have come. In
+  a time window, it's as soon as a sample or a told time is more than `ahead` after it, or at once if
+  `ahead` is 0. Only a flush or a gap brings it sooner, and a gap counts once a told time shows it.
+- `Options` are refused exactly when the degree or the delay is negative or isn't less than the
+  window, or `max_step` isn't positive. `TimeOptions` are refused exactly when the degree is
+  negative, `back` or `ahead` is negative or isn't finite, `least` is under 1, or `max_step` isn't
+  positive.
+- A sample is refused exactly when a number isn't finite, or its time is before one that was pushed
+  or told since the last `declare_gap`. A told time is refused exactly when it isn't finite. A
+  refused call changes nothing. The error names a fault that's really there, and a `BadSample` has
+  the index of the first bad sample.
 - No call panics, whatever you pass it. That doesn't cover running out of memory.
 
 ## What's only tested
@@ -103,7 +169,8 @@ or scatter is the right number is only tested.
 - Small readings keep about 12 digits beside far larger ones, as in a burst before a long pause,
   down to the scatter or to 10⁻²⁸ of the largest reading.
 - Polynomials of degree 0 to 5 are also fed through `push`, `flush`, `declare_gap` and `smooth`, at
-  fractional and repeated times, with a new polynomial after each gap.
+  fractional and repeated times, with a new polynomial after each gap. For time windows they're fed
+  through `smooth_timed`, and a stream's estimates are compared with a model that keeps every sample.
 - That every sample of the window counts in those numbers, and that there's no scatter when no
   sample is spare.
 - That a slope is given outside the limits above, up to degree 100 and for times one bit apart, and

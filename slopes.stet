@@ -82,6 +82,7 @@ TimeOptionsError is Shown {
   }
 }
 
+// A sample is also `out_of_order` if it's earlier than a time that was given to `advance_to`.
 pub type SampleError = time_not_finite | value_not_finite | out_of_order
 
 SampleError is Shown {
