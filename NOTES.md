@@ -1,18 +1,19 @@
 # Notes
 
 ## Open questions about the spec
-- **May the message for `:out_of_order` change?** Taken as no, since today's programs may print it.
-  So it still says "the time is earlier than the previous sample's", even when the sample is only
-  earlier than a time that was told.
+- **Does the count of turns start again after a gap?** Taken as yes, since no result may be
+  influenced by a sample on the other side of one (rule 3), and nobody knows how far the quantity
+  turned in it. So the first reading after a gap is taken as it is, and the smoothed value may jump
+  there by whole periods. A flush doesn't start the count again.
 
 ## Rules that must always hold
 These are for counted windows and time windows alike.
 1. If my readings lie on a polynomial of the chosen degree, I get its value, slope and curvature
    back, up to rounding, however unevenly they are timed. A large reading elsewhere in the window
-   doesn't drown small ones, within the README's limit.
+   doesn't drown small ones, within the README's limit. With a period, that's of the moved readings.
 2. After I flush, every sample that was accepted has had exactly one result, in order, under its own
    timestamp.
-3. No result is influenced by a sample on the other side of a gap.
+3. No result is influenced by a sample on the other side of a gap, even through the count of turns.
 4. I am never given a slope from a window with too few distinct times to determine it.
 5. A result never comes later than the delay that I chose. In a time window, it comes from the first
    call that brings a time more than `ahead` after its sample, or at a gap or a flush. With an
@@ -28,6 +29,10 @@ These are for counted windows and time windows alike.
 10. Telling the time changes when results come, and never what they are, so long as I keep my promise
     that no earlier sample will come. A sample that breaks it is refused, until I declare a gap.
 11. Memory doesn't grow with the length of the stream.
+12. With a period, if the true quantity follows a polynomial of the chosen degree, and moves less
+    than half a period between samples, I get its slope and curvature back, up to rounding, however
+    often the readings wrap.
+13. A period never changes which samples are fitted, or when an estimate comes.
 
 ## Other rules
 - "Too few" distinct times is fewer than the degree plus one. There's no falling back to a lower
@@ -53,7 +58,10 @@ These are for counted windows and time windows alike.
   one.
 - A time window keeps the samples that its oldest pending estimate would be fitted to. With none
   pending, it keeps those within `back` of the latest time given, and the latest `least` times.
+- With a period, each reading is moved toward the accepted one before it, even if they share a time.
+- A step between readings is compared with half a period with no slack. One that's half a period
+  only up to rounding, as from 76.1 to 256.1, may be taken either way.
 - A slope or a curvature is none if working it out overflows an F64. A value or a scatter that is
-  itself too large for an F64, which takes readings near 1e308, is infinite.
+  itself too large for an F64, which takes readings or moved readings near 1e308, is infinite.
 - Times that differ by less than about 1e-290 of the window's largest time may lose accuracy, and in
   the end count as one.
