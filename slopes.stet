@@ -90,7 +90,8 @@ SampleError is Shown {
     match self {
       :time_not_finite => "the time isn't a finite number"
       :value_not_finite => "the value isn't a finite number"
-      :out_of_order => "the time is earlier than the previous sample's"
+      :out_of_order =>
+        "the time is earlier than the previous sample's, or than a time that was told"
     }
   }
 }

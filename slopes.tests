@@ -150,7 +150,7 @@ test "a series with a bad sample is refused, with its place" {
   }
 
   expect "{BadSample { index: 2, reason: :out_of_order }}"
-    == "sample at index 2: the time is earlier than the previous sample's"
+    == "sample at index 2: the time is earlier than the previous sample's, or than a time that was told"
 }
 
 test "a degree that no window could reach gives no slope" {
@@ -202,6 +202,13 @@ test "only declaring a gap lifts the promise, even one made before any sample" {
   expect (smoother.declare_gap() + smoother.advance_to(1.0)).is_empty()
   expect smoother.push(0.5, 0.0) fails :out_of_order
   expect times_of(smoother.feed([1.0])) == [1.0]
+}
+
+test "the message for a sample that's out of order covers a time that was told" {
+  var smoother = Smoother.new(Options { window: 3, delay: :immediate })
+  _ = smoother.advance_to(5.0)
+  message = "{smoother.push(4.0, 0.0).size} estimates" catch reason { "{reason}" }
+  expect message == "the time is earlier than the previous sample's, or than a time that was told"
 }
 
 test "a time that has passed, or isn't finite, changes nothing" {
