@@ -146,7 +146,7 @@ fn scale_down(take numbers: List<F64>) -> Scaled {
   Scaled { numbers, exponent }
 }
 
-fn if_finite(number: F64) -> F64? {
+pub fn if_finite(number: F64) -> F64? {
   if number.is_finite() { number } else { none }
 }
 

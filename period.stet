@@ -1,0 +1,76 @@
+// Follows readings that wrap around, such as a compass's, and fits them as if they didn't.
+//
+// A reading is split into its phase and a number of whole periods, and only the phase is kept.
+// Whole turns are counted apart from it, and added to the smoothed value last. Adding them to the
+// readings instead would cost the fit more digits the longer that the stream ran.
+import ./fit { Estimate, Sample, if_finite }
+
+// Lengths and phases here are in multiples of `unit`, which is 1 unless the period is enormous.
+pub type Period { length: F64, unit: F64 }
+
+// The latest reading, once it's moved, is `origin + turns * length` plus its phase.
+pub type Winding {
+  // The whole periods in the first reading.
+  origin: F64 = 0.0,
+  // The turns since then, less those downward. It's a whole number.
+  turns: F64 = 0.0,
+}
+
+pub fn Period.new(length: F64) -> Period {
+  require 0.0 < length < F64.infinity()
+
+  // A few turns of an enormous period would overflow, and the fit needs finite readings.
+  unit = if length > 1e270 { F64(1).ldexp(64) } else { 1.0 }
+  Period { length: length / unit, unit }
+}
+
+// What's left of a reading without the nearest whole number of periods. That doesn't round, so even
+// a wild reading can't upset the count for those after it.
+fn Period.phase(self, reading: F64) -> F64 {
+  size = reading.abs() / @unit
+  rest = if size < @length { size } else { size.floor_mod(@length) }
+  nearest = if 2.0 * rest > @length { rest - @length } else { rest }
+  if reading < 0.0 { -nearest } else { nearest }
+}
+
+// The turn that's made by going the short way from one phase to the next: 1, 0 or -1.
+fn Period.turn(self, from: F64, to: F64) -> F64 {
+  twice_step = 2.0 * (to - from)
+  if twice_step > @length { -1.0 } else if twice_step <= -@length { 1.0 } else { 0.0 }
+}
+
+// Starts counting from a reading, which is taken as it is.
+pub fn Period.start(self, reading: F64) -> Winding {
+  Winding { origin: reading / @unit - @phase(reading) }
+}
+
+// Counts on from one reading to the next.
+pub fn Period.follow(self, winding: Winding, from: F64, to: F64) -> Winding {
+  Winding { ..winding, turns: winding.turns + @turn(@phase(from), @phase(to)) }
+}
+
+// Does what `fit.estimate` does, with the readings moved. `latest` is for the window's last sample.
+pub fn Period.estimate(self, window: [Sample], at: Int, degree: Int, latest: Winding) -> Estimate {
+  require 0 <= at < window.size, degree >= 0
+
+  phases = window.map(sample => @phase(sample.value))
+  var turns = List.filled(window.size, latest.turns)
+  for i in reverse 1..window.size { turns[i - 1] = turns[i] - @turn(phases[i - 1], phases[i]) }
+
+  moved = List.filled_by(window.size, i => Sample {
+    time: window[i].time,
+    value: phases[i] + (turns[i] - turns[at]) * @length,
+  })
+
+  found = fit.estimate(moved, at, degree)
+  Estimate {
+    ..found,
+    raw: window[at].value,
+    value: (latest.origin + turns[at] * @length + found.value) * @unit,
+    slope: @scale_back(found.slope),
+    curvature: @scale_back(found.curvature),
+    scatter: found.scatter.map(scatter => scatter * @unit),
+  }
+}
+
+fn Period.scale_back(self, rate: F64?) -> F64? { if_finite((try rate) * @unit) }
