@@ -15,6 +15,7 @@ pub data Estimate {
   time: F64,
   raw: F64,
   // The smoothed value. With too few distinct times, it's the mean of the readings at this time.
+  // With a period, it keeps counting through the wrap, and so may be whole periods away from `raw`.
   value: F64,
   // The first and second derivatives, such as a speed and an acceleration. Each is none if the
   // window has no more distinct times than the degree, if the degree is too low to have that

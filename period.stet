@@ -9,7 +9,7 @@ import ./fit { Estimate, Sample, if_finite }
 pub type Period { length: F64, unit: F64 }
 
 // The latest reading, once it's moved, is `origin + turns * length` plus its phase.
-pub type Winding {
+pub data Winding {
   // The whole periods in the first reading.
   origin: F64 = 0.0,
   // The turns since then, less those downward. It's a whole number.
@@ -74,3 +74,19 @@ pub fn Period.estimate(self, window: [Sample], at: Int, degree: Int, latest: Win
 }
 
 fn Period.scale_back(self, rate: F64?) -> F64? { if_finite((try rate) * @unit) }
+
+// The rest of this file defines the words that claims use.
+
+// The count at the last of these samples, which started at the first.
+pub spec fn winding_of(run: [Sample], period: Period?) -> Winding {
+  known = period else return Winding {}
+  if run.is_empty() { return Winding {} }
+  if run.size == 1 { return known.start(run[0].value) }
+
+  earlier = run[..run.size - 1]
+  known.follow(
+    winding_of(earlier, period),
+    earlier[earlier.size - 1].value,
+    run[run.size - 1].value,
+  )
+}

@@ -8,6 +8,7 @@ pub module
 must not panic
 
 import ./fit { is_in_order }
+import ./period { Period, Winding, winding_of }
 import ./reach { Count, Reach, Span }
 
 part proofs/windows, proofs/telling
@@ -29,6 +30,10 @@ pub data Options {
   // A step between two samples that's longer than this is a gap, which no fit spans. Leave some
   // room above the usual step, since times are rounded: 0.8 - 0.7 is a little over 0.1.
   max_step: F64? = none,
+  // For readings that wrap around, such as 360 for a compass. Each is taken to have gone the short
+  // way round from the one before, and the smoothed value keeps counting until a gap. Something
+  // that really moves half a period or more between samples may be misread.
+  period: F64? = none,
 }
 
 pub type OptionsError =
@@ -36,6 +41,7 @@ pub type OptionsError =
   | window_too_small
   | delay_outside_window
   | max_step_not_positive
+  | invalid_period
 
 OptionsError is Shown {
   fn text(self) -> Text {
@@ -44,6 +50,7 @@ OptionsError is Shown {
       :window_too_small => "the window must be larger than the degree"
       :delay_outside_window => "the delay must be at least 0 and less than the window"
       :max_step_not_positive => "max_step must be a number greater than 0"
+      :invalid_period => "the period must be a finite number greater than 0"
     }
   }
 }
@@ -57,18 +64,21 @@ pub data TimeOptions {
   // A window with fewer distinct times than this takes in earlier ones, as far as a gap. It's the
   // degree plus one unless you say.
   least: Int? = none,
-  // These two mean what they do in Options.
+  // These three mean what they do in Options.
   degree: Int = 2,
   max_step: F64? = none,
+  period: F64? = none,
 }
 
-// This is apart from OptionsError, so that a caller's `match` on that needs no more cases.
+// This is apart from OptionsError, so that a caller's `match` on that needs no cases for a time
+// window.
 pub type TimeOptionsError =
   | negative_degree
   | invalid_back
   | invalid_ahead
   | least_too_small
   | max_step_not_positive
+  | invalid_period
 
 TimeOptionsError is Shown {
   fn text(self) -> Text {
@@ -78,6 +88,7 @@ TimeOptionsError is Shown {
       :invalid_ahead => "ahead must be a finite number that's at least 0"
       :least_too_small => "least must be at least 1"
       :max_step_not_positive => "{OptionsError.max_step_not_positive}"
+      :invalid_period => "{OptionsError.invalid_period}"
     }
   }
 }
@@ -97,12 +108,13 @@ SampleError is Shown {
 }
 
 // Options of either kind that have been checked.
-type Settings { reach: Reach, degree: Int, max_step: F64? } where degree >= 0
+type Settings { reach: Reach, degree: Int, max_step: F64?, period: Period? } where degree >= 0
 
 fn Settings.new(options: Options) -> Settings fails OptionsError {
   if options.degree < 0 { fail :negative_degree }
   if options.window <= options.degree { fail :window_too_small }
   if not is_usable_step(options.max_step) { fail :max_step_not_positive }
+  if not is_usable_period(options.period) { fail :invalid_period }
 
   delay = match options.delay {
     :immediate => 0
@@ -112,7 +124,8 @@ fn Settings.new(options: Options) -> Settings fails OptionsError {
 
   if delay < 0 or delay >= options.window { fail :delay_outside_window }
   count = Count { size: options.window, delay }
-  Settings { reach: :counted(count), degree: options.degree, max_step: options.max_step }
+  period = options.period.map(length => Period.new(length))
+  Settings { reach: :counted(count), degree: options.degree, max_step: options.max_step, period }
 }
 
 fn Settings.timed(options: TimeOptions) -> Settings fails TimeOptionsError {
@@ -121,30 +134,40 @@ fn Settings.timed(options: TimeOptions) -> Settings fails TimeOptionsError {
   if not (0.0 <= options.ahead < F64.infinity()) { fail :invalid_ahead }
   if options.least is some(least) and least < 1 { fail :least_too_small }
   if not is_usable_step(options.max_step) { fail :max_step_not_positive }
+  if not is_usable_period(options.period) { fail :invalid_period }
 
   least_steps = if options.least is some(least) { least - 1 } else { options.degree }
   span = Span { back: options.back, ahead: options.ahead, least_steps }
-  Settings { reach: :timed(span), degree: options.degree, max_step: options.max_step }
+  period = options.period.map(length => Period.new(length))
+  Settings { reach: :timed(span), degree: options.degree, max_step: options.max_step, period }
 }
 
 fn is_usable_step(max_step: F64?) -> Bool {
   if max_step is some(step) { step > 0.0 } else { true }
 }
 
+fn is_usable_period(period: F64?) -> Bool {
+  if period is some(length) { 0.0 < length < F64.infinity() } else { true }
+}
+
 fn Settings.is_gap(self, from: F64, to: F64) -> Bool {
   @max_step is some(longest) and to - from > longest
 }
 
-// The estimate for `samples[at]`, whose window ends where `samples` do.
-fn Settings.estimate(self, samples: [Sample], at: Int) -> Estimate {
+// The estimate for `samples[at]`, whose window ends where `samples` do. `winding` is for the last.
+fn Settings.estimate(self, samples: [Sample], at: Int, winding: Winding) -> Estimate {
   require 0 <= at < samples.size
   proved require is_in_order(samples)
   proved require if @reach is :counted(count) { samples.size - at <= count.size }
 
-  claim @gives(result, samples, at)
+  claim @gives_with(result, samples, at, winding)
 
   start = @reach.start(samples, samples[at].time)
-  fit.estimate(samples[start..], at - start, @degree)
+  if @period is some(period) {
+    period.estimate(samples[start..], at - start, @degree, winding)
+  } else {
+    fit.estimate(samples[start..], at - start, @degree)
+  }
 }
 
 // Drops the samples that are before the window of the oldest pending one, or else of any that may
@@ -169,11 +192,16 @@ pub type Smoother {
   pub readonly pending: Size = 0,
   // The latest time that a sample has had or that has been told. No sample may be earlier.
   now: F64 = -F64.infinity(),
+  // With a period, how far the readings have turned from the last gap to the latest sample.
+  winding: Winding = Winding {},
   // Every sample since the last gap. Only claims have this, so it takes no memory.
   run: ProofOnly<List<Sample>> = proof_only([]),
 } where pending <= window.size
   claim is_in_order(@run) and has_no_gap(@run, @settings.max_step)
   claim not @now.is_nan() and every sample in @run { sample.time <= @now }
+
+  // The turns are counted from these samples alone, so none from before a gap is carried over.
+  claim identical(@winding, winding_of(@run, @settings.period))
 
   // Just one window is kept, which is that of the next estimate.
   claim @settings.reach.keeps(@window, @run, earliest_time(@window, @pending, @now))
@@ -306,6 +334,14 @@ fn Smoother.add(edit self, sample: Sample) -> Estimate? {
 
   // A new sample can only add to the distinct times, so none that was dropped is needed again.
   proof reach.longer_run_skips_too(@settings.reach, @run, dropped, earliest, sample)
+  if @settings.period is some(period) {
+    @winding = if @window.last() is some(last) {
+      period.follow(@winding, last.value, sample.value)
+    } else {
+      period.start(sample.value)
+    }
+  }
+
   @window.push(sample)
   @run = proof_only(@run + [sample])
   proof kept_are_enough(@settings, @window, @run, earliest)
@@ -313,7 +349,7 @@ fn Smoother.add(edit self, sample: Sample) -> Estimate? {
   if @settings.reach.can_wait(@pending) {
     @pending += 1
   } else {
-    due = @settings.estimate(@window, @window.size - 1 - @pending)
+    due = @settings.estimate(@window, @window.size - 1 - @pending, @winding)
   }
 
   @settings.trim(edit @window, @pending, @now)
@@ -339,7 +375,7 @@ fn Smoother.release(edit self, count: Int, now: F64) -> List<Estimate> {
 
   proof kept_are_enough(@settings, @window, @run, earliest_time(@window, @pending, @now))
   first = @window.size - @pending
-  estimates = List.filled_by(count, i => @settings.estimate(@window, first + i))
+  estimates = List.filled_by(count, i => @settings.estimate(@window, first + i, @winding))
   @pending -= count
   @now = now
   @settings.trim(edit @window, @pending, @now)
@@ -368,6 +404,7 @@ pub fn Smoother.declare_gap(edit self) -> List<Estimate> {
 
   estimates = @flush()
   @window.clear()
+  @winding = Winding {}
   @run = proof_only([])
   @now = -F64.infinity()
   estimates
@@ -496,19 +533,39 @@ spec fn Smoother.gives(self, estimate: Estimate, i: Int) -> Bool {
 }
 
 // Whether this is the fit for `run[at]`, through exactly the samples of `run` that its window
-// takes.
+// takes, with any turns counted from the start of `run`.
 spec fn Settings.gives(self, estimate: Estimate, run: [Sample], at: Int) -> Bool {
+  @gives_with(estimate, run, at, winding_of(run, @period))
+}
+
+spec fn Settings.gives_with(
+  self,
+  estimate: Estimate,
+  run: [Sample],
+  at: Int,
+  winding: Winding,
+) -> Bool {
   start = run.size - estimate.window_size
   0 <= start <= at < run.size
     and @reach.starts_at(run, run[at].time, start)
-    and is_fit(estimate, run[start..], at - start, @degree)
+    and is_fit(estimate, run[start..], at - start, @degree, @period, winding)
 }
 
-spec fn is_fit(estimate: Estimate, window: [Sample], at: Int, degree: Int) -> Bool {
+spec fn is_fit(
+  estimate: Estimate,
+  window: [Sample],
+  at: Int,
+  degree: Int,
+  period: Period?,
+  winding: Winding,
+) -> Bool {
   require 0 <= at < window.size, 0 <= degree <= Int.max_value()
 
   window.size <= Size.max_items()
-    and identical(estimate, fit.estimate(window, at, degree))
+    and (if period is none { identical(estimate, fit.estimate(window, at, degree)) })
+    and (if period is some(known) {
+      identical(estimate, known.estimate(window, at, degree, winding))
+    })
     and estimate.is_for(window[at])
     and estimate.describes(window)
 }
@@ -548,6 +605,7 @@ pub spec fn Options.are_usable(self) -> Bool {
   0 <= @degree < @window
     and (if @delay is :samples(count) { 0 <= count < @window })
     and (if @max_step is some(step) { step > 0.0 })
+    and (if @period is some(length) { length.is_finite() and length > 0.0 })
 }
 
 spec fn Options.has_fault(self, error: OptionsError) -> Bool {
@@ -556,6 +614,7 @@ spec fn Options.has_fault(self, error: OptionsError) -> Bool {
     :window_too_small => @window <= @degree
     :delay_outside_window => @delay is :samples(count) and not (0 <= count < @window)
     :max_step_not_positive => @max_step is some(step) and not (step > 0.0)
+    :invalid_period => @period is some(length) and (not length.is_finite() or length <= 0.0)
   }
 }
 
@@ -565,6 +624,7 @@ pub spec fn TimeOptions.are_usable(self) -> Bool {
     and (@ahead.is_finite() and @ahead >= 0.0)
     and (if @least is some(least) { least >= 1 })
     and (if @max_step is some(step) { step > 0.0 })
+    and (if @period is some(length) { length.is_finite() and length > 0.0 })
 }
 
 spec fn TimeOptions.has_fault(self, error: TimeOptionsError) -> Bool {
@@ -574,6 +634,7 @@ spec fn TimeOptions.has_fault(self, error: TimeOptionsError) -> Bool {
     :invalid_ahead => not @ahead.is_finite() or @ahead < 0.0
     :least_too_small => @least is some(least) and least < 1
     :max_step_not_positive => @max_step is some(step) and not (step > 0.0)
+    :invalid_period => @period is some(length) and (not length.is_finite() or length <= 0.0)
   }
 }
 
@@ -610,6 +671,7 @@ spec fn Settings.follow(self, options: Options) -> Bool {
     and count.size == options.window
     and @degree == options.degree
     and identical(@max_step, options.max_step)
+    and identical(@period, period_of(options.period))
 }
 
 spec fn Settings.follow_timed(self, options: TimeOptions) -> Bool {
@@ -619,6 +681,11 @@ spec fn Settings.follow_timed(self, options: TimeOptions) -> Bool {
     and span.least_steps + 1 == (options.least else options.degree + 1)
     and @degree == options.degree
     and identical(@max_step, options.max_step)
+    and identical(@period, period_of(options.period))
+}
+
+spec fn period_of(length: F64?) -> Period? {
+  if length is some(known) and 0.0 < known < F64.infinity() { Period.new(known) } else { none }
 }
 
 // Whether this is the estimate that these settings call for at `samples[i]`.
@@ -651,8 +718,9 @@ spec fn Options.calls_for(self, estimate: Estimate, samples: [Sample], i: Int) -
   require @are_usable(), 0 <= i < samples.size <= 1 << 48
 
   (start, end) = @window_for(samples, i)
-  identical(estimate, fit.estimate(samples[start..end], i - start, @degree))
-    and estimate.describes(samples[start..end])
+  period = period_of(@period)
+  winding = winding_of(samples[run_start(samples, @max_step, i)..end], period)
+  is_fit(estimate, samples[start..end], i - start, @degree, period, winding)
 }
 
 // The range of samples that are fitted for `samples[i]`. It reaches forward by the delay, and then

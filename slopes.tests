@@ -9,8 +9,8 @@ fn slopes_of(estimates: [Estimate]) -> List<F64?> {
 }
 
 // A Smoother has no `==`, because of the field that only claims use. These are all of the others.
-fn Smoother.state(self) -> (Settings, List<Sample>, Int, F64) {
-  (@settings, @window, @pending, @now)
+fn Smoother.state(self) -> (Settings, List<Sample>, Int, F64, Winding) {
+  (@settings, @window, @pending, @now, @winding)
 }
 
 // Pushes a reading of the parabola t * t at each time.

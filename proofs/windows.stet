@@ -3,6 +3,7 @@ part of slopes
 
 proof fn kept_are_enough(settings: Settings, window: [Sample], run: [Sample], earliest: F64) {
   spec dropped = run.size - window.size
+  spec winding = winding_of(run, settings.period)
 
   require settings.reach.skips(run, earliest, run.size - window.size)
   require identical(window, run[run.size - window.size..])
@@ -19,7 +20,7 @@ proof fn kept_are_enough(settings: Settings, window: [Sample], run: [Sample], ea
 
   claim every estimate: Estimate {
     every at in 0..window.size {
-      if earliest <= window[at].time and settings.gives(estimate, window, at) {
+      if earliest <= window[at].time and settings.gives_with(estimate, window, at, winding) {
         settings.gives(estimate, run, dropped + at)
       }
     }

@@ -1,0 +1,103 @@
+// Readings that wrap around, through the calls that a user has.
+import slopes { Estimate, Options, OptionsError, Sample, Smoother, TimeOptions, TimeOptionsError }
+
+// A sample for each reading, a second apart.
+fn series(readings: [F64]) -> List<Sample> {
+  List.filled_by(readings.size, i => Sample { time: F64(i), value: readings[i] })
+}
+
+fn rounded(number: F64?) -> F64? { number.map(known => known.round_to(9)) }
+
+// Each estimate's raw reading, value and slope.
+fn lines_of(estimates: [Estimate]) -> List<(F64, F64, F64?)> {
+  estimates.map(found => (found.raw, found.value.round_to(9), rounded(found.slope)))
+}
+
+test "a heading keeps counting up through north" {
+  samples = series([340.0, 350.0, 0.0, 10.0, 20.0])
+  estimates = slopes.smooth(samples, Options { window: 5, delay: :centered, period: 360.0 })
+  expect estimates.map(found => found.value.round_to(9)) == [340.0, 350.0, 360.0, 370.0, 380.0]
+  expect estimates.map(found => found.raw) == [340.0, 350.0, 0.0, 10.0, 20.0]
+  expect estimates.all(found => rounded(found.slope) == 10.0 and rounded(found.curvature) == 0.0)
+  expect rounded(slopes.smooth(samples, Options { window: 5, delay: :centered })[2].slope) == -98.0
+}
+
+test "a heading keeps counting down through north, in a time window" {
+  options = TimeOptions { back: 1.0, ahead: 1.0, degree: 1, period: 360.0 }
+  estimates = slopes.smooth_timed(series([10.0, 0.0, 350.0, 340.0]), options)
+  expect estimates.map(found => found.value.round_to(9)) == [10.0, 0.0, -10.0, -20.0]
+  expect estimates.all(found => rounded(found.slope) == -10.0)
+}
+
+const last_two = Options { window: 2, delay: :immediate, degree: 1, period: 360.0 }
+
+test "readings needn't lie between 0 and the period" {
+  var smoother = Smoother.new(last_two)
+  expect lines_of(smoother.push(0.0, 170.0)) == [(170.0, 170.0, none)]
+  expect lines_of(smoother.push(1.0, -170.0)) == [(-170.0, 190.0, some(20.0))]
+  expect lines_of(smoother.push(2.0, 930.0)) == [(930.0, 210.0, some(20.0))]
+}
+
+test "a step of exactly half a period is upward" {
+  var smoother = Smoother.new(last_two)
+  expect lines_of(smoother.push(0.0, 0.0)) == [(0.0, 0.0, none)]
+  expect lines_of(smoother.push(1.0, 180.0)) == [(180.0, 180.0, some(180.0))]
+  expect lines_of(smoother.push(2.0, 0.0)) == [(0.0, 360.0, some(180.0))]
+}
+
+test "readings at one time are averaged across the wrap" {
+  var smoother = Smoother.timed(TimeOptions { back: 0.0, ahead: 0.0, degree: 0, period: 360.0 })
+  expect lines_of(smoother.push(0.0, 359.0)) == [(359.0, 359.0, none)]
+  due = smoother.push(0.0, 1.0)
+  expect lines_of(due) == [(1.0, 360.0, none)] and due[0].window_size == 2
+  expect rounded(due[0].scatter) == F64(2).sqrt().round_to(9)
+}
+
+test "the count goes on after a flush" {
+  var smoother = Smoother.new(Options { window: 3, delay: :centered, degree: 1, period: 24.0 })
+  _ = smoother.push(0.0, 22.0) + smoother.push(1.0, 1.0)
+  first = smoother.flush()
+  expect lines_of(first) == [(1.0, 25.0, some(3.0))] and first[0].time == 1.0
+  expect smoother.push(2.0, 4.0).is_empty()
+  second = smoother.flush()
+  expect lines_of(second) == [(4.0, 28.0, some(3.0))]
+  expect second[0].time == 2.0 and second[0].window_size == 3
+}
+
+type Gap = declared | long_step | told
+
+test "the count starts again after a gap, but not for the estimates that it releases" {
+  var smoother = Smoother.new(Options { ..last_two, delay: :samples(1), max_step: 2.0 })
+  _ = smoother.push(0.0, 350.0) + smoother.push(1.0, 10.0)
+  released = match each(Gap.all) {
+    :declared => smoother.declare_gap() + smoother.push(5.0, 20.0)
+    :long_step => smoother.push(5.0, 20.0)
+    :told => smoother.advance_to(4.0) + smoother.push(5.0, 20.0)
+  }
+
+  expect lines_of(released) == [(10.0, 370.0, some(20.0))]
+  expect lines_of(smoother.flush()) == [(20.0, 20.0, none)]
+}
+
+test "a refused sample isn't the reading before the next" {
+  var smoother = Smoother.new(last_two)
+  _ = smoother.push(0.0, 0.0)
+  expect smoother.push(-1.0, 170.0) fails :out_of_order
+  expect smoother.push(F64.nan(), 170.0) fails :time_not_finite
+  expect smoother.push(1.0, F64.infinity()) fails :value_not_finite
+  expect lines_of(smoother.push(1.0, 340.0)) == [(340.0, -20.0, some(-20.0))]
+}
+
+test "a period must be finite and greater than 0" {
+  period = each(0.0, -0.0, -360.0, F64.infinity(), -F64.infinity(), F64.nan())
+  counted = Options { ..last_two, period }
+  timed = TimeOptions { back: 1.0, ahead: 1.0, period }
+  expect Smoother.new(counted) fails :invalid_period
+  expect Smoother.timed(timed) fails :invalid_period
+  expect slopes.smooth([], counted) fails :invalid_period
+  expect slopes.smooth_timed([], timed) fails :invalid_period
+
+  message = "the period must be a finite number greater than 0"
+  expect "{OptionsError.invalid_period}" == message
+  expect "{TimeOptionsError.invalid_period}" == message
+}
