@@ -176,3 +176,53 @@ test "a time window reproduces a different polynomial on each side of a gap" (
 
   expect at == estimates.size
 }
+
+// The readings of a sensor that wraps, though its first is the true one. These remainders don't
+// round, so the fit is held to the same accuracy as without a period.
+fn Run.wrapped(self, period: F64) -> List<Sample> {
+  List.filled_by(@samples.size, i => {
+    Sample { time, value } = @samples[i]
+    Sample {
+      time,
+      value: if i == 0 { value } else { value.abs().floor_mod(period).copysign(value) },
+    }
+  })
+}
+
+fn Run.largest_move(self) -> F64 {
+  moves = List.filled_by(@samples.size - 1, i => (@samples[i + 1].value - @samples[i].value).abs())
+  moves.max() else panic("a run has two samples")
+}
+
+test "a polynomial is reproduced from readings that wrap, in either kind of window" (
+  seed: u32,
+  timing: Timing,
+  degree: Small,
+  is_counted: Bool,
+) {
+  var rng = random.new(seed)
+  (counted, wait) = draw_options(edit rng, timing, degree)
+  var run = Run.draw(edit rng, timing, timing.epoch, degree)
+  for _ in 0..24 { _ = run.read(edit rng, timing) }
+
+  period = 2.001 * run.largest_move() + 0.001 * (1.0 + rng.float())
+  readings = run.wrapped(period)
+  estimates = if is_counted {
+    slopes.smooth(readings, Options { ..counted, period })
+  } else {
+    (back, ahead) = (3.0 * timing.tick * rng.float(), timing.tick * (0.0001 + 2.0 * rng.float()))
+    slopes.smooth_timed(readings, TimeOptions { back, ahead, degree, period })
+  }
+
+  expect estimates.size == readings.size
+  for i, found in estimates {
+    expect found.raw == readings[i].value
+    end = if is_counted {
+      min(i + 1 + wait, readings.size)
+    } else {
+      readings.count(other => other.time <= found.window_end)
+    }
+
+    run.expect_numbers(found, run.samples[end - found.window_size..end], degree)
+  }
+}

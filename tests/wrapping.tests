@@ -101,3 +101,83 @@ test "a period must be finite and greater than 0" {
   expect "{OptionsError.invalid_period}" == message
   expect "{TimeOptionsError.invalid_period}" == message
 }
+
+type Small = Int where 0 <= it <= 4
+
+// A sample comes, or the time is told, this much later than the time before.
+type Step = sample(Small, i8) | tell(Small) | late_sample(i8) | flush | gap
+
+data Choices { is_counted: Bool, back: Small, ahead: Small, degree: Small, has_max_step: Bool }
+
+fn Choices.smoother(self, period: F64?) -> Smoother {
+  max_step = if @has_max_step { some(3.0) } else { none }
+  if @is_counted {
+    window = max(@degree, @ahead) + 1 + @back
+    Smoother.new(Options { window, delay: :samples(@ahead), degree: @degree, max_step, period })
+  } else {
+    (back, ahead) = (F64(@back), F64(@ahead))
+    Smoother.timed(TimeOptions { back, ahead, degree: @degree, max_step, period })
+  }
+}
+
+// The ticket's rule, a period at a time.
+fn move_near(before: F64, reading: F64, period: F64) -> F64 {
+  var moved = reading
+  while moved - before > period / 2.0 { moved -= period }
+  while moved - before <= -period / 2.0 { moved += period }
+  moved
+}
+
+fn is_near(found: F64?, expected: F64?) -> Bool {
+  number = expected else return found is none
+  found is some(known) and known.is_near(number, 1e-9)
+}
+
+test "a period gives what moving the readings by hand does, from the same windows and calls" (
+  steps: List<Step>,
+  choices: Choices,
+  size: Small,
+) {
+  period = [1.0, 2.0, 7.5, 24.0, 360.0][size]
+  var wrapping = choices.smoother(period), plain = choices.smoother(none)
+  var time = 0.0, unanswered = List<F64>()
+  var last: Sample? = none  // The latest since a declared gap, as it was moved.
+  for step in steps + [Step.flush] {
+    if step is :sample(later, _) | :tell(later) { time += F64(later) }
+    (found, expected) = match step {
+      :sample(_, number) => {
+        reading = F64(number) * 1.5
+        var moved = reading
+        if last is some(before) and not (choices.has_max_step and time - before.time > 3.0) {
+          moved = move_near(before.value, reading, period)
+        }
+
+        last = Sample { time, value: moved }
+        unanswered.push(reading)
+        (wrapping.push(time, reading), plain.push(time, moved))
+      }
+      :tell(_) => (wrapping.advance_to(time), plain.advance_to(time))
+      :late_sample(number) => {
+        if last is not none {
+          expect wrapping.push(time - 0.5, F64(number)) fails :out_of_order
+        }
+
+        continue
+      }
+      :flush => (wrapping.flush(), plain.flush())
+      :gap => {
+        last = none
+        (wrapping.declare_gap(), plain.declare_gap())
+      }
+    }
+
+    expect found.size == expected.size and wrapping.pending == plain.pending
+    for i, estimate in found {
+      Estimate { raw, value, slope, curvature, scatter, .. } = estimate
+      expect estimate == Estimate { ..expected[i], raw, value, slope, curvature, scatter }
+      expect raw == unanswered.remove(0)
+      expect is_near(value, expected[i].value) and is_near(scatter, expected[i].scatter)
+      expect is_near(slope, expected[i].slope) and is_near(curvature, expected[i].curvature)
+    }
+  }
+}
