@@ -3,7 +3,7 @@
 // A reading is split into its phase and a number of whole periods, and only the phase is kept.
 // Whole turns are counted apart from it, and added to the smoothed value last. Adding them to the
 // readings instead would cost the fit more digits the longer that the stream ran.
-import ./fit { Estimate, Sample, if_finite }
+import ./fit { Estimate, Sample, distinct_times, if_finite, is_in_order }
 
 // Lengths and phases here are in multiples of `unit`, which is 1 unless the period is enormous.
 pub type Period { length: F64, unit: F64 }
@@ -53,6 +53,15 @@ pub fn Period.follow(self, winding: Winding, from: F64, to: F64) -> Winding {
 pub fn Period.estimate(self, window: [Sample], at: Int, degree: Int, latest: Winding) -> Estimate {
   require 0 <= at < window.size, degree >= 0
 
+  claim result.is_for(window[at]) and result.describes(window)
+  claim if is_in_order(window) and distinct_times(window) <= degree {
+    result.slope is none and result.curvature is none
+  }
+
+  claim if result.slope is some(slope) { degree >= 1 and slope.is_finite() }
+  claim if result.curvature is some(curvature) { degree >= 2 and curvature.is_finite() }
+  claim if window.size > degree + 1 { result.scatter is not none }
+
   phases = window.map(sample => @phase(sample.value))
   var turns = List.filled(window.size, latest.turns)
   for i in reverse 1..window.size { turns[i - 1] = turns[i] - @turn(phases[i - 1], phases[i]) }
@@ -62,6 +71,7 @@ pub fn Period.estimate(self, window: [Sample], at: Int, degree: Int, latest: Win
     value: phases[i] + (turns[i] - turns[at]) * @length,
   })
 
+  proof same_times_count_alike(window, moved)
   found = fit.estimate(moved, at, degree)
   Estimate {
     ..found,
@@ -74,6 +84,14 @@ pub fn Period.estimate(self, window: [Sample], at: Int, degree: Int, latest: Win
 }
 
 fn Period.scale_back(self, rate: F64?) -> F64? { if_finite((try rate) * @unit) }
+
+proof fn same_times_count_alike(a: [Sample], b: [Sample]) {
+  require a.size == b.size, every i, sample in a { identical(sample.time, b[i].time) }
+
+  claim distinct_times(a) == distinct_times(b)
+
+  if a.size > 0 { same_times_count_alike(a[..a.size - 1], b[..b.size - 1]) }
+}
 
 // The rest of this file defines the words that claims use.
 
