@@ -1,5 +1,5 @@
 // Laws about several calls. This file is only here for its proofs, and users can't import it.
-import ./slopes { Estimate, Options, Sample, Smoother, TimeOptions, answered }
+import ./slopes { Estimate, Options, Sample, Smoother, TimeOptions, answered, have_same_windows }
 
 pub type Window = counted(Options) | timed(TimeOptions)
 pub type Call = push(Sample) | advance_to(F64) | flush | declare_gap
@@ -88,4 +88,56 @@ pub fn told_and_untold(window: Window, calls: [Call]) -> (List<Estimate>, List<E
   (told_due, untold_due) = (told.flush(), untold.flush())
   proof slopes.flushing_catches_up(was_told, was_untold, early, told_due, untold_due)
   (of_told + told_due, of_untold + untold_due)
+}
+
+// Two smoothers get the same calls, and only one has the period. Each call is refused by both, or
+// else gets from both the estimates of the same samples, from the same windows.
+pub fn with_and_without_period(window: Window, calls: [Call]) -> List<(Answer, Answer)> {
+  claim succeeds == window.is_usable()
+  claim if succeeds {
+    result.size == calls.size and every answers in result { are_alike(answers.0, answers.1) }
+  }
+
+  var wrapping = window.smoother(), plain = window.without_period().smoother()
+  var answers = List<(Answer, Answer)>()
+  for done, call in calls {
+    invariant wrapping.keeps_pace_with(plain) and answers.size == done
+    invariant every pair in answers { are_alike(pair.0, pair.1) }
+
+    answers.push(call_both(edit wrapping, edit plain, call))
+  }
+
+  answers
+}
+
+// What a call returned, or none if it was refused.
+pub type Answer = List<Estimate>?
+
+spec fn are_alike(a: Answer, b: Answer) -> Bool {
+  first = a else return b is none
+  b is some(second) and have_same_windows(first, second)
+}
+
+fn Window.without_period(self) -> Window {
+  match self {
+    :counted(options) => :counted(Options { ..options, period: none })
+    :timed(options) => :timed(TimeOptions { ..options, period: none })
+  }
+}
+
+fn call_both(edit a: Smoother, edit b: Smoother, call: Call) -> (Answer, Answer) {
+  proved require a.keeps_pace_with(b)
+
+  claim a.keeps_pace_with(b) and are_alike(result.0, result.1)
+
+  match call {
+    :push(sample) => (
+      some(a.push(sample.time, sample.value)) catch _ { none },
+      some(b.push(sample.time, sample.value)) catch _ { none },
+    )
+    :advance_to(time) =>
+      (some(a.advance_to(time)) catch _ { none }, some(b.advance_to(time)) catch _ { none })
+    :flush => (a.flush(), b.flush())
+    :declare_gap => (a.declare_gap(), b.declare_gap())
+  }
 }

@@ -11,7 +11,7 @@ import ./fit { is_in_order }
 import ./period { Period, Winding, winding_of }
 import ./reach { Count, Reach, Span }
 
-part proofs/windows, proofs/telling
+part proofs/windows, proofs/telling, proofs/periods
 
 pub type Sample = fit.Sample
 pub type Estimate = fit.Estimate
