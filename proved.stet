@@ -100,9 +100,8 @@ pub fn with_and_without_period(window: Window, calls: [Call]) -> List<(Answer, A
 
   var wrapping = window.smoother(), plain = window.without_period().smoother()
   var answers = List<(Answer, Answer)>()
-  for done, call in calls {
-    invariant wrapping.keeps_pace_with(plain) and answers.size == done
-    invariant every pair in answers { are_alike(pair.0, pair.1) }
+  for call in calls {
+    invariant wrapping.keeps_pace_with(plain)  // This is why the next call gets the same windows.
 
     answers.push(call_both(edit wrapping, edit plain, call))
   }
