@@ -70,6 +70,39 @@ at 1.5 s: speed 4.0, from 3 samples
 The last two samples have no others within a quarter of a second, so each takes in earlier times
 until it has the three that a parabola needs.
 
+## Readings that wrap around
+Give either kind of window a `period` for a heading, a shaft angle or a phase:
+
+```stet
+import local/slopes { Options, Sample }
+
+fn main() {
+  samples = [(0.0, 340.0), (1.0, 350.0), (2.0, 0.0), (3.0, 10.0)]
+    .map(((time, value)) => Sample { time, value })
+
+  for found in slopes.smooth(samples, Options { window: 5, delay: :centered, period: 360.0 }) {
+    rate = found.slope.map(slope => slope.to_fixed(1)) else "unknown"
+    Console.print("read {found.raw}: heading {found.value.to_fixed(1)}, turning at {rate}")
+  }
+}
+```
+```text
+read 340: heading 340.0, turning at 10.0
+read 350: heading 350.0, turning at 10.0
+read 0: heading 360.0, turning at 10.0
+read 10: heading 370.0, turning at 10.0
+```
+Each reading is taken to have gone the short way round. Before it's fitted, it's moved by the whole
+number of periods that brings it nearest to the reading before it, as that one was moved. A step of
+exactly half a period counts as upward. Readings needn't lie between 0 and the period.
+
+**Something that really moves half a period or more between samples may be misread.** With a period
+of 360, a step of 200 looks like one of -160, so sample often enough to stay under that limit.
+
+The smoothed value keeps counting through the wrap, and `value.floor_mod(360.0)` brings it back to
+the dial. Counting starts from the first reading, which is taken as it is. It goes on after a flush,
+and starts again after a gap.
+
 ## Options
 A counted window takes `Options`.
 
@@ -79,8 +112,9 @@ A counted window takes `Options`.
 | `delay` | How many later samples an estimate waits for: `:immediate` (none), `:centered` (`(window - 1) / 2`, the most accurate) or `:samples(n)`, with n less than the window. |
 | `degree` | 2 unless you say. 0 is a moving average, 1 adds a slope, and 2 or more add a curvature. |
 | `max_step` | Optional. A longer step between two samples is a gap. Leave some room above your usual step, since times are rounded. |
+| `period` | Optional, for readings that wrap around. It must be finite and greater than 0, or the options fail with `:invalid_period`. |
 
-A time window takes `TimeOptions`, which has `degree` and `max_step` too.
+A time window takes `TimeOptions`, which has `degree`, `max_step` and `period` too.
 
 | Option | Meaning |
 |-|-|
@@ -108,7 +142,7 @@ added, so later samples of the same time aren't in its fit.
 | Field | Meaning |
 |-|-|
 | `time`, `raw` | The sample, as you gave it. |
-| `value` | The smoothed value. |
+| `value` | The smoothed value. With a period, it and the next three are those of the moved readings. |
 | `slope`, `curvature` | The first and second derivatives, per unit of your time. They're none unless the window has more distinct times than the degree. |
 | `scatter` | The standard deviation of the readings around the fit: √(squared errors / (samples − coefficients)). It's none if no sample is spare. |
 | `window_start`, `window_end`, `window_size` | The samples that were fitted. |
@@ -120,12 +154,13 @@ time window has no limit on its size, so it grows for as long as the samples' cl
 
 ## What's proved
 The proofs say which samples are fitted, and when a result is given. That a value, slope, curvature
-or scatter is the right number is only tested. Each line is for both kinds of window, unless it
-names one.
+or scatter is the right number is only tested, and so is how far a period moves a reading. Each
+line is for both kinds of window, with or without a period, unless it says otherwise.
 - After any calls and then a flush, each accepted sample has exactly one estimate, in order, with
   its own time and reading. The same holds for `smooth` and `smooth_timed`, when they succeed.
-- No fit spans a gap. Each estimate is made from one window alone, a window never holds a step
-  longer than `max_step`, and `declare_gap` leaves nothing behind.
+- No fit spans a gap. Each estimate is made from one window alone, and any turns are counted from
+  the first reading since the last gap. A window never holds a step longer than `max_step`, and
+  `declare_gap` leaves nothing behind.
 - `smooth` fits each sample with the degree that you chose. Its window reaches forward by the delay
   and then back until it's full, and stops short only at a gap or an end of the series. No
   estimate's `window_start` and `window_end` are on opposite sides of a gap.
@@ -135,13 +170,16 @@ names one.
 - Telling the time changes no estimate. Two smoothers that get the same samples, flushes and declared
   gaps give the same estimates by a final flush, whatever times one of them is told, so long as no
   sample breaks the promise.
+- A period changes no window and no delay. If two smoothers differ only in that one has a period,
+  each call is refused by both, or gets from both the estimates of the same samples, from the same
+  windows.
 - `window_start`, `window_end` and `window_size` are the first time, the last time and the size of
   the window that an estimate was made from.
 - A window with no more distinct times than the degree gives no slope and no curvature. A rate that
   is given is finite.
-- A window with more clearly distinct times than the degree gets its slope and curvature, as far as
-  the degree has them. Times are clearly distinct if they're the window's first, or follow a step of
-  at least 10⁻¹³ of its largest time, which has to be from 10⁻³⁰ to 10³⁰ in size.
+- Without a period, a window with more clearly distinct times than the degree gets its slope and
+  curvature, as far as the degree has them. Times are clearly distinct if they're the window's first,
+  or follow a step of at least 10⁻¹³ of its largest time, which has to be from 10⁻³⁰ to 10³⁰ in size.
   These limits and the next are the proof's, and not the fit's.
   - For degrees 1 and 2 it's proved outright, if the window has at most 10,000 samples, its largest
     time is at least 1 in size, and each reading is 0 or from 10⁻³⁰ up to that size. With seconds
@@ -151,10 +189,10 @@ names one.
 - In a counted window, a sample is answered as soon as the chosen number of later ones have come. In
   a time window, it's as soon as a sample or a told time is more than `ahead` after it, or at once if
   `ahead` is 0. Only a flush or a gap brings it sooner, and a gap counts once a told time shows it.
-- `Options` are refused exactly when the degree or the delay is negative or isn't less than the
-  window, or `max_step` isn't positive. `TimeOptions` are refused exactly when the degree is
+- `Options` are refused when the degree or the delay is negative or isn't less than the
+  window, or `max_step` isn't positive. `TimeOptions` are refused when the degree is
   negative, `back` or `ahead` is negative or isn't finite, `least` is under 1, or `max_step` isn't
-  positive.
+  positive. Both are also refused for a period that isn't finite and positive, and for nothing else.
 - A sample is refused exactly when a number isn't finite, or its time is before one that was pushed
   or told since the last `declare_gap`. A told time is refused exactly when it isn't finite. A
   refused call changes nothing. The error names a fault that's really there, and a `BadSample` has
@@ -171,6 +209,10 @@ names one.
 - Polynomials of degree 0 to 5 are also fed through `push`, `flush`, `declare_gap` and `smooth`, at
   fractional and repeated times, with a new polynomial after each gap. For time windows they're fed
   through `smooth_timed`, and a stream's estimates are compared with a model that keeps every sample.
+- How far a period moves each reading. That's compared with exact arithmetic, on readings of up to
+  10²⁵⁰ periods, and a stream's estimates are compared with those of readings that were moved by hand.
+- With a period, polynomials of degree 0 to 5 get their rates, as accurately as without one. Turns
+  are counted apart from the fit, so the rates lose no digits as the turns add up.
 - That every sample of the window counts in those numbers, and that there's no scatter when no
   sample is spare.
 - That a slope is given outside the limits above, up to degree 100 and for times one bit apart, and
