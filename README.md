@@ -153,50 +153,51 @@ for a quadratic through 9 samples, and 35 µs through 1,001. Only one window is 
 time window has no limit on its size, so it grows for as long as the samples' clock is stuck.
 
 ## What's proved
-The proofs say which samples are fitted, and when a result is given. That a value, slope, curvature
-or scatter is the right number is only tested, and so is how far a period moves a reading. Each
-line is for both kinds of window, with or without a period, unless it says otherwise.
+The proofs say which samples are fitted, and when an estimate comes. That a value, slope, curvature
+or scatter is the right number is only tested. So is how a period moves the readings, including
+that the first is taken as it is. Each line is for both kinds of window, with or without a period,
+unless it says otherwise.
 - After any calls and then a flush, each accepted sample has exactly one estimate, in order, with
   its own time and reading. The same holds for `smooth` and `smooth_timed`, when they succeed.
-- No fit spans a gap. Each estimate is made from one window alone, and any turns are counted from
-  the first reading since the last gap. A window never holds a step longer than `max_step`, and
-  `declare_gap` leaves nothing behind.
-- `smooth` fits each sample with the degree that you chose. Its window reaches forward by the delay
-  and then back until it's full, and stops short only at a gap or an end of the series. No
-  estimate's `window_start` and `window_end` are on opposite sides of a gap.
-- A time window fits each sample with the degree that you chose, to exactly the samples so far that
-  `back`, `ahead` and `least` call for. That holds in a stream and in `smooth_timed`.
-- Only one window is kept, and no sample that has been dropped is ever needed.
-- Telling the time changes no estimate. Two smoothers that get the same samples, flushes and declared
-  gaps give the same estimates by a final flush, whatever times one of them is told, so long as no
-  sample breaks the promise.
-- A period changes no window and no delay. If two smoothers differ only in that one has a period,
-  each call is refused by both, or gets from both the estimates of the same samples, from the same
-  windows.
+- No fit spans a gap, whether it's declared or is a step longer than `max_step`. Nothing from before
+  a gap affects an estimate after it, not even the count of turns.
+- Each sample is fitted with the degree that you chose, in a stream and in a whole series.
+  - A counted window reaches forward by the delay, and then back until it's full. It stops short
+    only at a gap or an end of the series, or when a flush ends the wait for later samples.
+  - A time window holds exactly the samples so far that `back`, `ahead` and `least` call for.
 - `window_start`, `window_end` and `window_size` are the first time, the last time and the size of
   the window that an estimate was made from.
-- A window with no more distinct times than the degree gives no slope and no curvature. A rate that
-  is given is finite.
-- Without a period, a window with more clearly distinct times than the degree gets its slope and
-  curvature, as far as the degree has them. Times are clearly distinct if they're the window's first,
-  or follow a step of at least 10⁻¹³ of its largest time, which has to be from 10⁻³⁰ to 10³⁰ in size.
-  These limits and the next are the proof's, and not the fit's.
-  - For degrees 1 and 2 it's proved outright, if the window has at most 10,000 samples, its largest
-    time is at least 1 in size, and each reading is 0 or from 10⁻³⁰ up to that size. With seconds
-    since 1970, that covers readings of up to a billion.
-  - Otherwise, up to degree 4, it's only proved that a rate is withheld just when the number that
-    was worked out isn't finite. Above degree 4 it isn't proved.
+- Only one window of samples is kept, and no sample that has been dropped is ever needed. That puts
+  no limit on the size of a time window.
 - In a counted window, a sample is answered as soon as the chosen number of later ones have come. In
   a time window, it's as soon as a sample or a told time is more than `ahead` after it, or at once if
   `ahead` is 0. Only a flush or a gap brings it sooner, and a gap counts once a told time shows it.
-- `Options` are refused when the degree or the delay is negative or isn't less than the
-  window, or `max_step` isn't positive. `TimeOptions` are refused when the degree is
-  negative, `back` or `ahead` is negative or isn't finite, `least` is under 1, or `max_step` isn't
-  positive. Both are also refused for a period that isn't finite and positive, and for nothing else.
-- A sample is refused exactly when a number isn't finite, or its time is before one that was pushed
+- Telling the time changes when estimates come, and never what they are, so long as you keep your
+  promise that no earlier sample will come.
+- A period never changes which samples are accepted, which are fitted, or when an estimate comes.
+- A window with no more distinct times than the degree gives no slope and no curvature.
+- A slope or a curvature is never infinite or a NaN. That's checked on every call, and one that
+  fails the check is withheld.
+- With enough distinct times, you do get the slope and curvature that your degree has. That's proved
+  only without a period, and within the limits below. The fit doesn't need those limits, but outside
+  them this is only tested. A window's "largest time" is the one furthest from 0.
+  - The degree is 1 or 2, and the window has at most 10,000 samples.
+  - It has at least as many clear steps between its times as the degree. A clear step is 10⁻¹³ of
+    the largest time or more, which is about 0.2 ms for seconds since 1970.
+  - The largest time is from 1 to 10³⁰ in size, and each reading is 0, or from 10⁻³⁰ up to that
+    size. So readings of a billion are covered with seconds since 1970, but a reading of 100 isn't
+    while the clock is at 10.
+- Up to degree 4, without a period, a window with those clear steps loses a rate only by failing the
+  check above. That holds for any readings, if the largest time is from 10⁻³⁰ to 10³⁰ in size.
+- Options are refused for these faults, and no others:
+  - in either kind, a negative degree, a `max_step` that isn't positive, or a period that isn't
+    finite and positive
+  - in `Options`, a negative delay, or a degree or a delay that isn't less than the window
+  - in `TimeOptions`, a `back` or an `ahead` that's negative or isn't finite, or a `least` under 1
+- A sample is refused exactly when a number isn't finite, or its time is before one that was accepted
   or told since the last `declare_gap`. A told time is refused exactly when it isn't finite. A
-  refused call changes nothing. The error names a fault that's really there, and a `BadSample` has
-  the index of the first bad sample.
+  refused call changes nothing.
+- An error names a fault that's really there, and a `BadSample` has the index of the first bad sample.
 - No call panics, whatever you pass it. That doesn't cover running out of memory.
 
 ## What's only tested
