@@ -33,6 +33,8 @@ These are for counted windows and time windows alike.
     than half a period between samples, I get its slope and curvature back, up to rounding, however
     often the readings wrap.
 13. A period never changes which samples are fitted, or when an estimate comes.
+14. Adding a sample that brings no estimate is quick, however many samples are waiting or share a
+    time. That's on average, since a call now and then has to grow the memory or drop old samples.
 
 ## Other rules
 - "Too few" distinct times is fewer than the degree plus one. There's no falling back to a lower

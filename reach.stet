@@ -1,4 +1,4 @@
-// Decides which samples a fit takes and when it's due, for both kinds of window.
+// The rules for which samples a fit takes and when it's due, in both kinds of window.
 //
 // Times are only ever subtracted and then compared with a length. Adding the length to a time
 // instead would round differently.
@@ -14,53 +14,6 @@ pub data Count { size: Int, delay: Int } where 0 <= delay < size
 // `least_steps` is one less than the least number of distinct times, which may not fit in an Int.
 pub data Span { back: F64, ahead: F64, least_steps: Int }
   where back >= 0.0 and ahead >= 0.0 and least_steps >= 0
-
-// Where the window for a sample at `time` starts, if it ends where `samples` do.
-pub fn Reach.start(self, samples: [Sample], time: F64) -> Int {
-  claim 0 <= result <= samples.size and (samples.is_empty() or result < samples.size)
-  claim if is_in_order(samples) { @starts_at(samples, time, result) }
-
-  // A time window is never short of its least while there are earlier times, and splits no time.
-  claim if is_in_order(samples) and self is :timed(span) and result > 0 {
-    distinct_times(samples[result..]) > span.least_steps
-      and samples[result - 1].time < samples[result].time
-  }
-
-  match self {
-    :counted(count) => max(samples.size - count.size, 0)
-    :timed(span) => {
-      proof times_from_each(samples)
-      too_old = samples.find_where(sample => not (time - sample.time > span.back)) else samples.size
-      min(too_old, start_of_last_steps(samples, span.least_steps))
-    }
-  }
-}
-
-// Where the last `steps + 1` distinct times start, or 0 if there aren't so many.
-fn start_of_last_steps(samples: [Sample], steps: Int) -> Int {
-  require steps >= 0
-
-  claim 0 <= result and (result == 0 or result < samples.size)
-  claim if is_in_order(samples) {
-    every i in 0..samples.size { (i >= result) == (distinct_times(samples[i..]) <= steps + 1) }
-  }
-
-  proof times_from_each(samples)
-  var taken = 0
-  for i in reverse 1..samples.size {
-    invariant 0 <= taken <= steps
-    invariant if is_in_order(samples) and samples.size > 0 {
-      distinct_times(samples[i - 1..]) == taken + 1
-    }
-
-    if samples[i - 1].time < samples[i].time {
-      if taken == steps { return i }
-      taken += 1
-    }
-  }
-
-  0
-}
 
 // How many of the waiting samples are due, once no sample can come before `time`.
 pub fn Span.count_due(self, waiting: [Sample], time: F64) -> Int {

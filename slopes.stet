@@ -10,6 +10,7 @@ must not panic
 import ./fit { is_in_order }
 import ./period { Period, Winding, winding_of }
 import ./reach { Count, Reach, Span }
+import ./window { Window }
 
 part proofs/windows, proofs/telling, proofs/periods
 
@@ -154,40 +155,40 @@ fn Settings.is_gap(self, from: F64, to: F64) -> Bool {
   @max_step is some(longest) and to - from > longest
 }
 
-// The estimate for `samples[at]`, whose window ends where `samples` do. `winding` is for the last.
-fn Settings.estimate(self, samples: [Sample], at: Int, winding: Winding) -> Estimate {
-  require 0 <= at < samples.size
-  proved require is_in_order(samples)
-  proved require if @reach is :counted(count) { samples.size - at <= count.size }
+// The estimate for `window[at]`, from the whole window. `winding` is for its last sample.
+fn Settings.estimate(self, window: [Sample], at: Int, winding: Winding) -> Estimate {
+  require 0 <= at < window.size
 
-  claim @gives_with(result, samples, at, winding)
+  claim is_fit(result, window, at, @degree, @period, winding)
 
-  start = @reach.start(samples, samples[at].time)
   if @period is some(period) {
-    period.estimate(samples[start..], at - start, @degree, winding)
+    period.estimate(window, at, @degree, winding)
   } else {
-    fit.estimate(samples[start..], at - start, @degree)
+    fit.estimate(window, at, @degree)
   }
 }
 
 // Drops the samples that are before the window of the oldest pending one, or else of any that may
 // come at `now`. No later window starts any earlier.
-fn Settings.trim(self, edit window: List<Sample>, pending: Size, now: F64) {
-  require pending <= window.size
-  proved require is_in_order(window)
+fn Settings.trim(self, edit window: Window, pending: Size, now: F64) {
+  require pending <= window.size()
   proved require if @reach is :counted(count) { pending <= count.size }
 
-  claim pending <= window.size and window.is_empty() == (old window).is_empty()
-  claim @reach.keeps(window, old window, earliest_time(old window, pending, now))
+  spec before = (old window).samples()
 
-  earliest = if pending > 0 { window[window.size - pending].time } else { now }
-  window.remove_range(0, @reach.start(window, earliest))
+  claim pending <= window.size() and (window.size() == 0) == before.is_empty()
+  claim @reach.keeps(window.samples(), before, earliest_time(before, pending, now))
+
+  window.trim(
+    @reach,
+    if pending > 0 { window.samples()[window.size() - pending].time } else { now },
+  )
 }
 
 pub type Smoother {
   settings: Settings,
   // The latest samples since the last gap, oldest first, as far back as an estimate may need them.
-  window: List<Sample> = [],
+  window: Window = Window.new(),
   // How many of the latest samples are still waiting for their estimates.
   pub readonly pending: Size = 0,
   // The latest time that a sample has had or that has been told. No sample may be earlier.
@@ -196,7 +197,7 @@ pub type Smoother {
   winding: Winding = Winding {},
   // Every sample since the last gap. Only claims have this, so it takes no memory.
   run: ProofOnly<List<Sample>> = proof_only([]),
-} where pending <= window.size
+} where pending <= window.size()
   claim is_in_order(@run) and has_no_gap(@run, @settings.max_step)
   claim not @now.is_nan() and every sample in @run { sample.time <= @now }
 
@@ -204,14 +205,18 @@ pub type Smoother {
   claim identical(@winding, winding_of(@run, @settings.period))
 
   // Just one window is kept, which is that of the next estimate.
-  claim @settings.reach.keeps(@window, @run, earliest_time(@window, @pending, @now))
-  claim @window.is_empty() == @run.is_empty()
-  claim if @settings.reach is :counted(count) { @window.size <= count.size }
+  claim @settings.reach.keeps(
+    @window.samples(),
+    @run,
+    earliest_time(@window.samples(), @pending, @now),
+  )
+  claim (@window.size() == 0) == @run.is_empty()
+  claim if @settings.reach is :counted(count) { @window.size() <= count.size }
 
   // No estimate is overdue.
   claim match @settings.reach {
     :counted(count) => @pending <= count.delay
-    :timed(span) => every sample in @window[@window.size - @pending..] {
+    :timed(span) => every sample in @waiting() {
       span.ahead > 0.0 and not (@now - sample.time > span.ahead)
     }
   }
@@ -310,10 +315,10 @@ pub fn Smoother.advance_to(edit self, time: F64) -> List<Estimate> fails SampleE
   if time < @now { return [] }
 
   var estimates = List<Estimate>()
-  if @window.last() is some(last) and @settings.is_gap(last.time, time) {
+  if @window.samples().last() is some(last) and @settings.is_gap(last.time, time) {
     estimates = @declare_gap()
   } else if @settings.reach is :timed(span) {
-    return @release(span.count_due(@window[@window.size - @pending..], time), time)
+    return @release(span.count_due(@window.samples()[@window.size() - @pending..], time), time)
   }
 
   @now = time
@@ -330,12 +335,13 @@ fn Smoother.add(edit self, sample: Sample) -> Estimate? {
   claim @pending == old @pending + if result is none { 1 } else { 0 }
   claim if result is some(estimate) { @gives(estimate, -1) }
 
-  spec (dropped, earliest) = (@run.size - @window.size, earliest_time(@window, @pending, @now))
+  spec dropped = @run.size - @window.size()
+  spec earliest = earliest_time(@window.samples(), @pending, @now)
 
   // A new sample can only add to the distinct times, so none that was dropped is needed again.
   proof reach.longer_run_skips_too(@settings.reach, @run, dropped, earliest, sample)
   if @settings.period is some(period) {
-    @winding = if @window.last() is some(last) {
+    @winding = if @window.samples().last() is some(last) {
       period.follow(@winding, last.value, sample.value)
     } else {
       period.start(sample.value)
@@ -344,16 +350,12 @@ fn Smoother.add(edit self, sample: Sample) -> Estimate? {
 
   @window.push(sample)
   @run = proof_only(@run + [sample])
-  proof kept_are_enough(@settings, @window, @run, earliest)
-  var due: Estimate? = none
-  if @settings.reach.can_wait(@pending) {
-    @pending += 1
-  } else {
-    due = @settings.estimate(@window, @window.size - 1 - @pending, @winding)
-  }
-
+  proof kept_are_enough(@settings, @window.samples(), @run, earliest)
+  can_wait = @settings.reach.can_wait(@pending)
+  if can_wait { @pending += 1 }
   @settings.trim(edit @window, @pending, @now)
-  due
+  if can_wait { return none }
+  @settings.estimate(@window.samples(), @window.size() - 1 - @pending, @winding)
 }
 
 // Answers the oldest `count` of the pending samples, and moves the time on to `now`.
@@ -373,12 +375,15 @@ fn Smoother.release(edit self, count: Int, now: F64) -> List<Estimate> {
 
   claim result.size == count and every i, estimate in result { (old self).gives(estimate, i) }
 
-  proof kept_are_enough(@settings, @window, @run, earliest_time(@window, @pending, @now))
-  first = @window.size - @pending
-  estimates = List.filled_by(count, i => @settings.estimate(@window, first + i, @winding))
-  @pending -= count
   @now = now
   @settings.trim(edit @window, @pending, @now)
+  var estimates = List<Estimate>()
+  for _ in 0..count {
+    estimates.push(@settings.estimate(@window.samples(), @window.size() - @pending, @winding))
+    @pending -= 1
+    @settings.trim(edit @window, @pending, @now)
+  }
+
   estimates
 }
 
@@ -403,7 +408,7 @@ pub fn Smoother.declare_gap(edit self) -> List<Estimate> {
   claim identical(self, Smoother { settings: old @settings })
 
   estimates = @flush()
-  @window.clear()
+  @window = Window.new()
   @winding = Winding {}
   @run = proof_only([])
   @now = -F64.infinity()
@@ -519,7 +524,7 @@ fn smooth_with(samples: [Sample], settings: Settings) -> List<Estimate> fails Ba
 // The rest of this file defines the words that claims use.
 
 // The samples that have been accepted, and have no estimate yet.
-pub spec fn Smoother.waiting(self) -> [Sample] { @window[@window.size - @pending..] }
+pub spec fn Smoother.waiting(self) -> [Sample] { @window.samples()[@window.size() - @pending..] }
 
 // The samples that these are the estimates of.
 pub spec fn answered(estimates: [Estimate]) -> [Sample] {

@@ -10,7 +10,7 @@ fn slopes_of(estimates: [Estimate]) -> List<F64?> {
 
 // A Smoother has no `==`, because of the field that only claims use. These are all of the others.
 fn Smoother.state(self) -> (Settings, List<Sample>, Int, F64, Winding) {
-  (@settings, @window, @pending, @now, @winding)
+  (@settings, copy @window.samples(), @pending, @now, @winding)
 }
 
 // Pushes a reading of the parabola t * t at each time.
@@ -314,15 +314,15 @@ test "a time window keeps only the samples that an estimate may need" {
   var smoother = Smoother.timed(TimeOptions { back: 3.0, ahead: 2.0, degree: 1, max_step: 50.0 })
   for i in 0..100 {
     _ = smoother.push(F64(i), 0.0)
-    expect smoother.window.size == min(i + 1, 6)
+    expect smoother.window.size() == min(i + 1, 6)
   }
 
   _ = smoother.flush()
-  expect smoother.window.map(sample => sample.time) == [96.0, 97.0, 98.0, 99.0]
+  expect smoother.window.samples().map(sample => sample.time) == [96.0, 97.0, 98.0, 99.0]
   _ = smoother.advance_to(120.0)
-  expect smoother.window.map(sample => sample.time) == [98.0, 99.0]
+  expect smoother.window.samples().map(sample => sample.time) == [98.0, 99.0]
   _ = smoother.advance_to(150.0)
-  expect smoother.window.is_empty()
+  expect smoother.window.size() == 0
 }
 
 test "a sparse series takes in earlier times, until it has its least" {

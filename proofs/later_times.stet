@@ -2,7 +2,7 @@
 // one window is in no later one.
 part of reach
 
-proof fn times_from_each(samples: [Sample]) {
+pub proof fn times_from_each(samples: [Sample]) {
   claim if samples.size > 0 { distinct_times(samples[samples.size - 1..]) == 1 }
   claim if is_in_order(samples) {
     every i in 1..samples.size {

@@ -46,7 +46,7 @@ fn go_on_from(name: Str, smoother: Smoother) {
   for clocking in Clocking.all {
     // The earlier samples leave the window one at a time, or are all too old at once.
     for start in [0.25, 5.0] {
-      for is_told in [false, true] { add_quietly(name, smoother, clocking, start, is_told) }
+      for is_told in [false, true] { add_quietly(name, copy smoother, clocking, start, is_told) }
     }
   }
 }
