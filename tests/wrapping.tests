@@ -88,6 +88,26 @@ test "a refused sample isn't the reading before the next" {
   expect lines_of(smoother.push(1.0, 340.0)) == [(340.0, -20.0, some(-20.0))]
 }
 
+test "a \"no data\" code at the start doesn't ruin the later headings" {
+  options = Options { window: 3, delay: :immediate, degree: 1, period: 360.0 }
+  expect lines_of(slopes.smooth(series([9.97e36, 11.0, 12.0, 13.0, 14.0, 15.0]), options)) == [
+    (9.97e36, 136.0, none),
+    (11.0, 11.0, some(-125.0)),
+    (12.0, -9.0, some(-62.0)),
+    (13.0, 13.0, some(1.0)),
+    (14.0, 14.0, some(1.0)),
+    (15.0, 15.0, some(1.0)),
+  ]
+}
+
+test "a first reading is taken as it is up to a trillion periods from 0, and is moved beyond that" {
+  var smoother = Smoother.new(Options { window: 1, delay: :immediate, degree: 0, period: 360.0 })
+  for (reading, value) in [(360e12, 360e12), (360e12 + 10.0, 10.0), (-360e12 - 180.0, 180.0)] {
+    expect smoother.push(0.0, reading).map(found => (found.raw, found.value)) == [(reading, value)]
+    expect smoother.declare_gap().is_empty()
+  }
+}
+
 test "a period must be finite and greater than 0" {
   period = each(0.0, -0.0, -360.0, F64.infinity(), -F64.infinity(), F64.nan())
   counted = Options { ..last_two, period }
