@@ -85,18 +85,20 @@ fn moved_exactly(period: Integer, before: Integer, reading: Integer) -> Integer 
 test "readings of any size are moved as exact arithmetic moves them" (seed: u32) {
   var rng = random.new(seed)
   length = F64(1 + rng.below(if rng.chance(0.5) { 8 } else { 1_000_000 }))
-  readings = List.filled_by(1 + rng.below(8), i => {
-    is_wild = i > 0 and rng.chance(0.3)
+  readings = List.filled_by(1 + rng.below(8), _ => {
+    is_wild = rng.chance(0.3)
     F64(rng.between(-2_000_000, 2_000_000)).ldexp(if is_wild { rng.below(900) } else { 0 })
   })
 
   // The same numbers in another unit, so that fractions are tried too.
   shift = -rng.below(60)
   found = moved(length.ldexp(shift), readings.map(reading => reading.ldexp(shift)))
-  var expected = whole(readings[0])
+  is_far = whole(readings[0]).abs().compare(whole(length).mul_int(1_000_000_000_000)) > 0
+  var expected = whole(if is_far { 0.0 } else { readings[0] })
   for i, reading in readings {
     expected = moved_exactly(whole(length), expected, whole(reading))
-    expect found[i].ldexp(-shift).is_near(ratio(expected, Integer.from_int(1)), 1e-6)
+    number = ratio(expected, Integer.from_int(1))
+    expect found[i].ldexp(-shift).is_near(number, max(1e-6, 1e-15 * number.abs()))
   }
 }
 

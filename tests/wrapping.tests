@@ -1,4 +1,5 @@
 // Readings that wrap around, through the calls that a user has.
+import random
 import slopes { Estimate, Options, OptionsError, Sample, Smoother, TimeOptions, TimeOptionsError }
 
 // A sample for each reading, a second apart.
@@ -105,6 +106,39 @@ test "a first reading is taken as it is up to a trillion periods from 0, and is 
   for (reading, value) in [(360e12, 360e12), (360e12 + 10.0, 10.0), (-360e12 - 180.0, 180.0)] {
     expect smoother.push(0.0, reading).map(found => (found.raw, found.value)) == [(reading, value)]
     expect smoother.declare_gap().is_empty()
+  }
+}
+
+test "a heading can be read again once wild readings have left the window, wherever they came" (
+  seed: u32,
+  is_counted: Bool,
+) {
+  var rng = random.new(seed)
+  period = (1.0 + rng.float()).ldexp(rng.between(-60, 60))
+  var smoother = if is_counted {
+    Smoother.new(Options { window: 3, delay: :immediate, degree: 1, max_step: 2.0, period })
+  } else {
+    Smoother.timed(TimeOptions { back: 2.0, ahead: 0.0, degree: 1, max_step: 2.0, period })
+  }
+
+  var time = 0.0
+  for _ in 0..6 {
+    for _ in 0..1 + rng.below(2) {
+      time += 1.0
+      size = rng.below(if rng.chance(0.5) { 64 } else { 900 })
+      _ = smoother.push(time, (rng.normal() * period).ldexp(size))
+    }
+
+    heading = (0.1 + 0.8 * rng.float()) * period
+    _ = smoother.push(time + 1.0, heading) + smoother.push(time + 2.0, heading)
+    time += 3.0
+    expect smoother.push(time, heading)[0].value.floor_mod(period).is_near(heading, period / 1000.0)
+
+    match rng.below(3) {
+      0 => _ = smoother.declare_gap()
+      1 => time += 9.0
+      else => {}
+    }
   }
 }
 
