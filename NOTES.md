@@ -1,10 +1,7 @@
 # Notes
 
 ## Open questions about the spec
-- **Does the count of turns start again after a gap?** Taken as yes, since no result may be
-  influenced by a sample on the other side of one (rule 3), and nobody knows how far the quantity
-  turned in it. So the first reading after a gap is taken as it is, and the smoothed value may jump
-  there by whole periods. A flush doesn't start the count again.
+None.
 
 ## Rules that must always hold
 These are for counted windows and time windows alike.
@@ -61,6 +58,7 @@ These are for counted windows and time windows alike.
 - A time window keeps the samples that its oldest pending estimate would be fitted to. With none
   pending, it keeps those within `back` of the latest time given, and the latest `least` times.
 - With a period, each reading is moved toward the accepted one before it, even if they share a time.
+- A first reading is compared with 10¹² times the period, as that's rounded to an F64.
 - A step between readings is compared with half a period with no slack. One that's half a period
   only up to rounding, as from 76.1 to 256.1, may be taken either way.
 - A slope or a curvature is none if working it out overflows an F64. A value or a scatter that is

@@ -100,8 +100,11 @@ exactly half a period counts as upward. Readings needn't lie between 0 and the p
 of 360, a step of 200 looks like one of -160, so sample often enough to stay under that limit.
 
 The smoothed value keeps counting through the wrap, and `value.floor_mod(360.0)` brings it back to
-the dial. Counting starts from the first reading, which is taken as it is. It goes on after a flush,
-and starts again after a gap.
+the dial. Counting goes on after a flush, and starts again after a gap.
+
+A first reading, at the start or after a gap, that's more than 10¹² periods from 0 is moved as if the
+reading before it had been 0. Any other first reading is taken as it is. So a "no data" code such as
+9.97e36 doesn't drown the later headings. Its sample is still accepted, and `raw` is as you gave it.
 
 ## Options
 A counted window takes `Options`.
@@ -155,7 +158,7 @@ time window has no limit on its size, so it grows for as long as the samples' cl
 ## What's proved
 The proofs say which samples are fitted, and when an estimate comes. That a value, slope, curvature
 or scatter is the right number is only tested. So is how a period moves the readings, including
-that the first is taken as it is. Each line is for both kinds of window, with or without a period,
+the first. Each line is for both kinds of window, with or without a period,
 unless it says otherwise.
 - After any calls and then a flush, each accepted sample has exactly one estimate, in order, with
   its own time and reading. The same holds for `smooth` and `smooth_timed`, when they succeed.

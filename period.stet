@@ -39,8 +39,14 @@ fn Period.turn(self, from: F64, to: F64) -> F64 {
   if twice_step > @length { -1.0 } else if twice_step <= -@length { 1.0 } else { 0.0 }
 }
 
-// Starts counting from a reading, which is taken as it is.
+// A first reading that's further from 0 would leave the later values too few digits for their
+// phase.
+const most_first_turns = 1e12
+
+// Starts counting from a reading. It's taken as it is, or if that's too far out, as if it
+// followed 0.
 pub fn Period.start(self, reading: F64) -> Winding {
+  if reading.abs() / @unit > most_first_turns * @length { return @follow(Winding {}, 0.0, reading) }
   Winding { origin: reading / @unit - @phase(reading) }
 }
 

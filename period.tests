@@ -72,7 +72,8 @@ test "an enormous period gives its rates, and only a value that's too large is i
 }
 
 test "a period may be the smallest F64, or the largest" {
-  expect moved(5e-324, [7.0, -3.0, 1e300]) == [7.0, 7.0, 7.0]
+  expect moved(5e-324, [7.0, -3.0, 1e300]) == [0.0, 0.0, 0.0]
+  expect moved(5e-324, [7e-320, -3.0, 1e300]) == [7e-320, 7e-320, 7e-320]
   expect_near(moved(F64.max_value(), [7.0, -3.0]), [7.0, -3.0])
 }
 
