@@ -142,6 +142,19 @@ test "a heading can be read again once wild readings have left the window, where
   }
 }
 
+test "a huge period doesn't spoil tiny readings" {
+  var smoother = Smoother.new(Options { ..last_two, period: 1e300 })
+  expect smoother.push(0.0, 1e-300)[0].value == 1e-300
+  second = smoother.push(1.0, 3e-300)[0]
+  expect second.value.is_near(3e-300, 1e-314)
+  expect second.slope is some(slope) and slope.is_near(2e-300, 1e-314)
+}
+
+test "a huge period doesn't lose a subnormal reading" {
+  var smoother = Smoother.new(Options { ..last_two, period: 1e271 })
+  expect smoother.push(0.0, -1e-310)[0].value == -1e-310
+}
+
 test "a period must be finite and greater than 0" {
   period = each(0.0, -0.0, -360.0, F64.infinity(), -F64.infinity(), F64.nan())
   counted = Options { ..last_two, period }
