@@ -248,3 +248,58 @@ test "a period gives what moving the readings by hand does, from the same window
     }
   }
 }
+
+// Readings that never step as far as half a period. Those near 0 may be of any smaller size.
+fn draw_unmoved(edit rng: random.Rng, period: F64) -> List<F64> {
+  var readings = List<F64>(), before = (rng.float() - 0.5) * period * F64(rng.below(3))
+  for _ in 0..24 {
+    before = if before.abs() < 0.4 * period and rng.chance(0.7) {
+      size = rng.below(if rng.chance(0.5) { 80 } else { 2100 })
+      ((rng.float() - 0.5) * period).ldexp(-3 - size)
+    } else {
+      before + 0.98 * (rng.float() - 0.5) * period
+    }
+
+    if not before.is_finite() { break }
+    readings.push(before)
+  }
+
+  readings
+}
+
+fn expect_within(found: F64?, expected: F64?, tolerance: F64) {
+  expect (found is none) == (expected is none)
+  if found is some(a) and expected is some(b) { expect a == b or a.is_near(b, tolerance + 5e-324) }
+}
+
+test "if no reading has to be moved, a period of any size changes no answer" (
+  seed: u32,
+  degree: Small,
+  spare: Small,
+) {
+  var rng = random.new(seed)
+  for least_exponent in [-1000, 900, 1022] {
+    period = (1.0 + rng.float()).ldexp(rng.between(least_exponent, 1023))
+    tick = F64(1).ldexp(if rng.chance(0.5) { 0 } else { rng.between(-1010, 1010) })
+    samples = series(draw_unmoved(edit rng, period))
+      .map(sample => Sample { ..sample, time: sample.time * tick })
+
+    window = degree + 1 + spare / 2
+    options = Options { window, degree, delay: :samples(rng.below(window)) }
+    wrapping = slopes.smooth(samples, Options { ..options, period })
+    for i, plain in slopes.smooth(samples, options) {
+      largest = samples
+          .filter(sample => plain.window_start <= sample.time <= plain.window_end)
+          .map(sample => sample.value.abs())
+          .max()
+        else panic("a window has samples")
+
+      // A small value has to keep its own digits, as far as README.md's limit.
+      own = 1e-12 * plain.raw.abs() + 1e-12 * (plain.scatter else 0.0) + 1e-28 * largest
+      expect_within(wrapping[i].value, plain.value, own)
+      expect_within(wrapping[i].scatter, plain.scatter, 1e-13 * largest)
+      expect_within(wrapping[i].slope, plain.slope, 1e-13 * largest / tick)
+      expect_within(wrapping[i].curvature, plain.curvature, 1e-13 * largest / tick / tick)
+    }
+  }
+}
