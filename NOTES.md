@@ -32,6 +32,7 @@ These are for counted windows and time windows alike.
 13. A period never changes which samples are fitted, or when an estimate comes.
 14. Adding a sample that brings no estimate is quick, however many samples are waiting or share a
     time. That's on average, since a call now and then has to grow the memory or drop old samples.
+15. If no reading has to be moved, a period changes no answer, up to rounding, however large it is.
 
 ## Other rules
 - "Too few" distinct times is fewer than the degree plus one. There's no falling back to a lower

@@ -215,6 +215,7 @@ unless it says otherwise.
   through `smooth_timed`, and a stream's estimates are compared with a model that keeps every sample.
 - How far a period moves each reading. That's compared with exact arithmetic, on readings of up to
   10²⁵⁰ periods, and a stream's estimates are compared with those of readings that were moved by hand.
+- If no reading has to be moved, a period of any size changes no answer, up to rounding.
 - With a period, polynomials of degree 0 to 5 get their rates, as accurately as without one. Turns
   are counted apart from the fit, so the rates lose no digits as the turns add up.
 - That every sample of the window counts in those numbers, and that there's no scatter when no

@@ -5,29 +5,21 @@
 // readings instead would cost the fit more digits the longer that the stream ran.
 import ./fit { Estimate, Sample, distinct_times, if_finite, is_in_order }
 
-// Lengths and phases here are in multiples of `unit`, which is 1 unless the period is enormous.
-pub type Period { length: F64, unit: F64 }
+pub type Period { length: F64 }
 
-// The latest reading, once it's moved, is `origin + turns * length` plus its phase.
-pub data Winding {
-  // The whole periods in the first reading.
-  origin: F64 = 0.0,
-  // The turns since then, less those downward. It's a whole number.
-  turns: F64 = 0.0,
-}
+// The latest reading, once it's moved, is its phase plus this whole number of periods.
+pub data Winding { turns: F64 = 0.0 }
 
 pub fn Period.new(length: F64) -> Period {
   require 0.0 < length < F64.infinity()
 
-  // A few turns of an enormous period would overflow, and the fit needs finite readings.
-  unit = if length > 1e270 { F64(1).ldexp(64) } else { 1.0 }
-  Period { length: length / unit, unit }
+  Period { length }
 }
 
 // What's left of a reading without the nearest whole number of periods. That doesn't round, so even
 // a wild reading can't upset the count for those after it.
 fn Period.phase(self, reading: F64) -> F64 {
-  size = reading.abs() / @unit
+  size = reading.abs()
   rest = if size < @length { size } else { size.floor_mod(@length) }
   nearest = if 2.0 * rest > @length { rest - @length } else { rest }
   if reading < 0.0 { -nearest } else { nearest }
@@ -46,13 +38,13 @@ const most_first_turns = 1e12
 // Starts counting from a reading. It's taken as it is, or if that's too far out, as if it
 // followed 0.
 pub fn Period.start(self, reading: F64) -> Winding {
-  if reading.abs() / @unit > most_first_turns * @length { return @follow(Winding {}, 0.0, reading) }
-  Winding { origin: reading / @unit - @phase(reading) }
+  if reading.abs() > most_first_turns * @length { return @follow(Winding {}, 0.0, reading) }
+  Winding { turns: (reading / @length - @phase(reading) / @length).round() }
 }
 
 // Counts on from one reading to the next.
 pub fn Period.follow(self, winding: Winding, from: F64, to: F64) -> Winding {
-  Winding { ..winding, turns: winding.turns + @turn(@phase(from), @phase(to)) }
+  Winding { turns: winding.turns + @turn(@phase(from), @phase(to)) }
 }
 
 // Does what `fit.estimate` does, with the readings moved. `latest` is for the window's last sample.
@@ -72,24 +64,43 @@ pub fn Period.estimate(self, window: [Sample], at: Int, degree: Int, latest: Win
   var turns = List.filled(window.size, latest.turns)
   for i in reverse 1..window.size { turns[i - 1] = turns[i] - @turn(phases[i - 1], phases[i]) }
 
-  moved = List.filled_by(window.size, i => Sample {
-    time: window[i].time,
-    value: phases[i] + (turns[i] - turns[at]) * @length,
-  })
+  // The fit leaves out the turns that all of the readings have made, so that it loses no digits as
+  // they add up. That never makes a reading larger, which could drown or overflow it.
+  base = turns.min_by(count => count.abs()) else panic("a window has samples")
+  var unit = 1.0, moved = @move(window, phases, turns, base)
+
+  // A few turns of an enormous period overflow, and the fit needs finite readings. A larger unit
+  // would cost tiny numbers their digits, so it's only used then.
+  if not moved.all(sample => sample.value.is_finite()) {
+    unit = F64(1).ldexp(64)
+    shrunk = Period { length: @length / unit }
+    moved = shrunk.move(window, phases.map(phase => phase / unit), turns, base)
+  }
 
   proof same_times_count_alike(window, moved)
   found = fit.estimate(moved, at, degree)
   Estimate {
     ..found,
     raw: window[at].value,
-    value: (latest.origin + turns[at] * @length + found.value) * @unit,
-    slope: @scale_back(found.slope),
-    curvature: @scale_back(found.curvature),
-    scatter: found.scatter.map(scatter => scatter * @unit),
+    value: base.mul_add(@length / unit, found.value) * unit,
+    slope: scale_back(found.slope, unit),
+    curvature: scale_back(found.curvature, unit),
+    scatter: found.scatter.map(scatter => scatter * unit),
   }
 }
 
-fn Period.scale_back(self, rate: F64?) -> F64? { if_finite((try rate) * @unit) }
+// Gives each sample its moved reading, less `base` periods. The sum is fused, so that it only
+// overflows if the result does.
+fn Period.move(self, window: [Sample], phases: [F64], turns: [F64], base: F64) -> List<Sample> {
+  require phases.size == window.size, turns.size == window.size
+
+  List.filled_by(window.size, i => Sample {
+    time: window[i].time,
+    value: (turns[i] - base).mul_add(@length, phases[i]),
+  })
+}
+
+fn scale_back(rate: F64?, unit: F64) -> F64? { if_finite((try rate) * unit) }
 
 proof fn same_times_count_alike(a: [Sample], b: [Sample]) {
   require a.size == b.size, every i, sample in a { identical(sample.time, b[i].time) }

@@ -155,6 +155,16 @@ test "a huge period doesn't lose a subnormal reading" {
   expect smoother.push(0.0, -1e-310)[0].value == -1e-310
 }
 
+test "a huge period doesn't spoil the tiny curvature of readings that span most of an F64" {
+  readings = [-9e307, -4e307, 1e307, 5e307, 9e307, 1.4e308]
+  samples = series(readings).map(sample => Sample { ..sample, time: sample.time * 1e303 })
+  options = Options { window: 6, delay: :immediate }
+  plain = slopes.smooth(samples, options)[5].curvature
+  wrapping = slopes.smooth(samples, Options { ..options, period: 1.3e308 })[5].curvature
+  expect plain is not none
+  expect_within(wrapping, plain, 1e-312)
+}
+
 test "a period must be finite and greater than 0" {
   period = each(0.0, -0.0, -360.0, F64.infinity(), -F64.infinity(), F64.nan())
   counted = Options { ..last_two, period }
