@@ -1,7 +1,7 @@
 // Turns one window of samples into the estimate for one of them.
 import ./least_squares {
-  are_modest, are_within, is_largest_magnitude, largest_magnitude, least_step, stands_apart,
-  times_apart,
+  Rates, Solution, are_modest, are_within, is_largest_magnitude, largest_magnitude, least_step,
+  stands_apart, times_apart,
 }
 
 part proofs/scaling
@@ -53,7 +53,7 @@ pub fn estimate(window: [Sample], at: Int, degree: Int) -> Estimate {
 
   // With enough times that are clearly distinct, only a rate that isn't finite is withheld.
   claim if degree <= 4 and has_clear_times(window, degree + 1) {
-    worked_out = fit_window(window, at, degree)
+    worked_out = Fit.new(window, degree).rates(at)
     (result.slope is not none) == (degree >= 1 and worked_out.slope.is_finite())
       and (result.curvature is not none) == (degree >= 2 and worked_out.curvature.is_finite())
   }
@@ -67,33 +67,28 @@ pub fn estimate(window: [Sample], at: Int, degree: Int) -> Estimate {
   claim if result.curvature is some(curvature) { degree >= 2 and curvature.is_finite() }
   claim if window.size > degree + 1 { result.scatter is not none }
 
-  fitted = fit_window(window, at, degree)
-
-  // A fit of lower degree has the right value, but its derivatives would be wrong.
-  is_determined = fitted.terms > degree
-
-  Estimate {
-    time: window[at].time,
-    raw: window[at].value,
-    value: fitted.value,
-    slope: if is_determined and degree >= 1 { if_finite(fitted.slope) } else { none },
-    curvature: if is_determined and degree >= 2 { if_finite(fitted.curvature) } else { none },
-    scatter: fitted.scatter,
-    window_start: window[0].time,
-    window_end: window[window.size - 1].time,
-    window_size: window.size,
-  }
+  Fit.new(window, degree).estimate(window, at)
 }
 
-// A fit in the samples' own units, before any rate is withheld.
-type Fit { value: F64, slope: F64, curvature: F64, scatter: F64?, terms: Int }
+// The polynomial through one window, which all the samples that have that window can share.
+pub type Fit {
+  degree: Int,
+  // This is for times and readings that were divided by 2 to these powers.
+  solution: Solution,
+  time_exponent: Exponent,
+  value_exponent: Exponent,
+}
 
-fn fit_window(window: [Sample], at: Int, degree: Int) -> Fit {
-  require 0 <= at < window.size, degree >= 0
+pub fn Fit.new(window: [Sample], degree: Int) -> Fit {
+  require not window.is_empty(), degree >= 0
 
-  claim if degree <= 4 and has_clear_times(window, degree + 1) { result.terms == degree + 1 }
+  claim result.degree == degree and result.size() == window.size
+  claim if degree <= 4 and has_clear_times(window, degree + 1) {
+    result.solution.terms == degree + 1
+  }
+
   claim if degree <= 2 and has_clear_times(window, degree + 1) and is_ordinary(window) {
-    result.slope.is_finite() and result.curvature.is_finite()
+    result.has_tame_rates()
   }
 
   times = scale_down(window.map(sample => sample.time))
@@ -101,21 +96,55 @@ fn fit_window(window: [Sample], at: Int, degree: Int) -> Fit {
   terms = min(degree, count_distinct_times(window) - 1) + 1
   proof scaling_keeps_times_apart(window, times, degree + 1)
   proof scaling_tames_values(window, times, values)
-  solution = least_squares.solve(times.numbers, values.numbers, at, terms)
-  proof scaling_back_is_finite(solution.slope, values.exponent - times.exponent)
-  proof scaling_back_is_finite(solution.curvature, values.exponent - 2 * times.exponent)
-  spare = window.size - solution.terms
-
   Fit {
-    value: solution.value.ldexp(values.exponent),
-    slope: solution.slope.ldexp(values.exponent - times.exponent),
-    curvature: solution.curvature.ldexp(values.exponent - 2 * times.exponent),
+    degree,
+    time_exponent: times.exponent,
+    value_exponent: values.exponent,
+    solution: least_squares.solve(times.numbers, values.numbers, terms),
+  }
+}
+
+// How many samples were fitted.
+pub fn Fit.size(self) -> Size { @solution.size() }
+
+// Reads the fit at `window[at]`. That takes no longer for a large window than for a small one.
+pub fn Fit.estimate(self, window: [Sample], at: Int) -> Estimate {
+  require 0 <= at < window.size, window.size == @size()
+
+  // A fit of lower degree has the right value, but its derivatives would be wrong.
+  is_determined = @solution.terms > @degree
+  rates = @rates(at)
+  spare = window.size - @solution.terms
+
+  Estimate {
+    time: window[at].time,
+    raw: window[at].value,
+    value: @solution.value(at).ldexp(@value_exponent),
+    slope: if is_determined and @degree >= 1 { if_finite(rates.slope) } else { none },
+    curvature: if is_determined and @degree >= 2 { if_finite(rates.curvature) } else { none },
     scatter: if spare > 0 {
-      (solution.squared_error / F64(spare)).sqrt().ldexp(values.exponent)
+      (@solution.squared_error / F64(spare)).sqrt().ldexp(@value_exponent)
     } else {
       none
     },
-    terms: solution.terms,
+    window_start: window[0].time,
+    window_end: window[window.size - 1].time,
+    window_size: window.size,
+  }
+}
+
+// The rates in the samples' own units, before any is withheld.
+fn Fit.rates(self, at: Int) -> Rates {
+  require 0 <= at < @size()
+
+  claim if @has_tame_rates() { result.slope.is_finite() and result.curvature.is_finite() }
+
+  scaled = @solution.rates(at)
+  proof scaling_back_is_finite(scaled.slope, @value_exponent - @time_exponent)
+  proof scaling_back_is_finite(scaled.curvature, @value_exponent - 2 * @time_exponent)
+  Rates {
+    slope: scaled.slope.ldexp(@value_exponent - @time_exponent),
+    curvature: scaled.curvature.ldexp(@value_exponent - 2 * @time_exponent),
   }
 }
 
@@ -131,14 +160,16 @@ fn count_distinct_times(window: [Sample]) -> Int {
   count
 }
 
+// The range lets exponents be subtracted with no guard.
+type Exponent = Int where -1101 <= it <= 1099
+
 // Numbers that have been divided by 2 to the power of `exponent`.
-type Scaled { numbers: List<F64>, exponent: Int }
+type Scaled { numbers: List<F64>, exponent: Exponent }
 
 // Brings the largest number to between 1 and 2, so that neither huge nor tiny units can overflow
 // the fit. Dividing by a power of two doesn't round.
 fn scale_down(take numbers: List<F64>) -> Scaled {
   claim result.numbers.size == old numbers.size
-  claim -1101 <= result.exponent <= 1099  // So that exponents can be subtracted with no guard.
   claim result.is_scaled_from(old numbers)
 
   exponent = largest_magnitude(numbers).frexp().1 - 1

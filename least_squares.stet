@@ -9,70 +9,109 @@
 
 part proofs/full_degree, proofs/no_overflow
 
-// The fitted polynomial at one of the points.
-pub data Solution {
-  value: F64,
-  slope: F64,
-  curvature: F64,
+// The fitted polynomial. It can be read at any of the points, without visiting the others.
+pub type Solution {
+  times: List<F64>,
+  values: List<F64>,
+  residual: Curve,
+  // The polynomial is the sum of these two and a constant, which its rates don't need.
+  rough: List<Term>,
+  fine: List<Term>,
   // The sum of the squares of all the points' distances from the polynomial.
-  squared_error: F64,
+  pub readonly squared_error: F64,
   // How many coefficients were fitted.
-  terms: Int,
+  pub readonly terms: Size,
+} where values.size == times.size and residual.values.size == times.size
+
+pub data Rates { slope: F64 = 0.0, curvature: F64 = 0.0 }
+
+// One of Newton's polynomials is the one before times (time - root) / scale.
+type Factor { root: F64, scale: F64 }
+
+// A multiple of one of Newton's polynomials. In a list, the first follows the constant 1.
+type Term { factor: Factor, multiple: F64 }
+
+// A function of time, known by its value at each point.
+type Curve { values: List<F64> }
+
+// One of Newton's polynomials, less its parts along the basis curves of lower degree.
+type BasisCurve {
+  curve: Curve,
+  squared_length: F64,
+  // The point at which the Newton polynomial is largest, and its last factor unless it's constant.
+  anchor: Int,
+  factor: Factor?,
+  // How much of each earlier curve was subtracted.
+  parts: List<F64>,
 }
 
-// A function of time, known by its value at each point and its derivatives at the point of
-// interest. That's all that a fit needs, so coefficients are never worked out.
-type Curve { values: List<F64>, slope: F64 = 0.0, curvature: F64 = 0.0 }
+// Fits a polynomial with `terms` coefficients, or as many as the times determine if that's fewer.
+// The inputs should be of modest size, since they are squared.
+pub fn solve(take times: List<F64>, take values: List<F64>, terms: Int) -> Solution {
+  require values.size == times.size, not times.is_empty(), terms >= 1
 
-// The anchor is the point at which the Newton polynomial that this was made from is largest.
-type BasisCurve { curve: Curve, squared_length: F64, anchor: Int }
-
-// Fits a polynomial with `terms` coefficients, or as many as the times determine if that's fewer,
-// and evaluates it at `times[at]`. The inputs should be of modest size, since they are squared.
-pub fn solve(times: [F64], values: [F64], at: Int, terms: Int) -> Solution {
-  require values.size == times.size, 0 <= at < times.size, terms >= 1
-
-  claim 1 <= result.terms <= terms
+  claim 1 <= result.terms <= terms and result.size() == old times.size
 
   // Underflow can't cost a term, up to a quartic, if enough of the times stand apart.
-  claim if are_modest(times) and terms <= min(5, times_apart(times, least_step)) {
+  claim if are_modest(old times) and terms <= min(5, times_apart(old times, least_step)) {
     result.terms == terms
   }
 
   // Nor can the rates of a line or a parabola overflow, or be a NaN.
-  spec is_tame = terms <= min(3, times_apart(times, least_step))
-    and are_modest(times)
-    and times.size <= 10_000
-    and are_within(values, 2.01)
+  spec is_tame = terms <= min(3, times_apart(old times, least_step))
+    and are_modest(old times)
+    and old times.size <= 10_000
+    and are_within(old values, 2.01)
 
-  claim if is_tame {
+  claim if is_tame { result.has_tame_rates() }
+
+  basis = make_basis(times, terms)
+  var residual = Curve { values: copy values }
+  rough = residual.subtract_rough_fit(times, basis)
+  proof if is_tame { parts_are_bounded(residual, basis) }
+  fine = newton_terms(basis, residual.subtract_parts_along(basis))
+  squared_error = residual.dot(residual)
+  Solution { times, values, residual, rough, fine, squared_error, terms: basis.size }
+}
+
+// How many points were fitted.
+pub fn Solution.size(self) -> Size { @times.size }
+
+pub fn Solution.value(self, at: Int) -> F64 {
+  require 0 <= at < @size()
+
+  @values[at] - @residual.values[at]
+}
+
+pub fn Solution.rates(self, at: Int) -> Rates {
+  require 0 <= at < @size()
+
+  claim if @has_tame_rates() {
     result.slope.abs() <= 2e59 and result.curvature.abs() <= 2e59
   }
 
-  basis = make_basis(times, at, terms)
-  rest = subtract_rough_fit(times, values, at, basis.map(member => member.anchor))
-  var residual = copy rest
-  for done, member in basis {
-    invariant identical(residual, rest.without_parts_along(basis[..done]))
+  (rough, fine) = (rates_of(@rough, @times[at]), rates_of(@fine, @times[at]))
+  Rates { slope: rough.slope + fine.slope, curvature: rough.curvature + fine.curvature }
+}
 
-    residual.subtract_part_along(member)
+fn rates_of(terms: [Term], time: F64) -> Rates {
+  var sum = Rates {}
+  var value = 1.0, slope = 0.0, curvature = 0.0  // These are of each Newton polynomial in turn.
+  for term in terms {
+    (distance, scale) = (time - term.factor.root, term.factor.scale)
+    curvature = (curvature * distance + 2.0 * slope) / scale
+    slope = (slope * distance + value) / scale
+    value = value * distance / scale
+    sum.slope += term.multiple * slope
+    sum.curvature += term.multiple * curvature
   }
 
-  prove if is_tame { residual.has_rates_within(2e59) } by { rates_stay_finite(rest, basis) }
-
-  // The residual's derivatives started at zero, and have had the whole fit's subtracted from them.
-  Solution {
-    value: values[at] - residual.values[at],
-    slope: 0.0 - residual.slope,
-    curvature: 0.0 - residual.curvature,
-    squared_error: residual.dot(residual),
-    terms: basis.size,
-  }
+  sum
 }
 
 // Makes `terms` orthogonal polynomials of rising degree, or as many as the times determine.
-fn make_basis(times: [F64], at: Int, terms: Int) -> List<BasisCurve> {
-  require 0 <= at < times.size, terms >= 1
+fn make_basis(times: [F64], terms: Int) -> List<BasisCurve> {
+  require not times.is_empty(), terms >= 1
 
   spec is_tame =
     terms <= min(3, times_apart(times, least_step)) and are_modest(times) and times.size <= 10_000
@@ -95,17 +134,13 @@ fn make_basis(times: [F64], at: Int, terms: Int) -> List<BasisCurve> {
     }
 
     spec previous = newton
-    if basis.last() is some(last) and not newton.raise_degree(times, at, last.anchor) { break }
+    var factor: Factor? = none
+    if basis.last() is some(last) { factor = newton.raise_degree(times, last.anchor) else break }
 
     var curve = copy newton
-    for done, earlier in basis {
-      invariant identical(curve, newton.without_parts_along(basis[..done]))
-
-      curve.subtract_part_along(earlier)
-    }
-
-    anchor = newton.values.find_max_by(value => value.abs()) else panic("there is a point at `at`")
-    next = BasisCurve { squared_length: curve.dot(curve), curve, anchor }
+    parts = curve.subtract_parts_along(basis)
+    anchor = newton.values.find_max_by(value => value.abs()) else panic("there is a point")
+    next = BasisCurve { squared_length: curve.dot(curve), curve, anchor, factor, parts }
     prove if is_tame { is_sound(basis + [next], newton) } by {
       basis_stays_sound(basis, previous, newton, next)
     }
@@ -116,102 +151,137 @@ fn make_basis(times: [F64], at: Int, terms: Int) -> List<BasisCurve> {
   basis
 }
 
-// Returns what's left of the values without the polynomial that passes through those at the
-// anchors. That's little more than their noise.
+// Rewrites a sum of multiples of the basis curves as one of Newton's polynomials, less a constant.
+fn newton_terms(basis: [BasisCurve], take multiples: List<F64>) -> List<Term> {
+  require multiples.size == basis.size
+
+  for k in reverse 1..basis.size {
+    for j, part in basis[k].parts { multiples[j] -= multiples[k] * part }
+  }
+
+  var terms = List<Term>()
+  for k, member in basis {
+    if member.factor is some(factor) { terms.push(Term { factor, multiple: multiples[k] }) }
+  }
+
+  terms
+}
+
+// Subtracts the polynomial that passes through the values at the basis's anchors, and returns it.
+// What's left is little more than their noise.
 //
 // Gram-Schmidt spreads the rounding of the largest value over all of the points, which would drown
 // a burst of small values beside a distant large one. Here each of Newton's polynomials is fitted
 // to the anchor that needs the least of it, so none is much larger at an anchor than the value is.
-fn subtract_rough_fit(times: [F64], values: [F64], at: Int, anchors: [Int]) -> Curve {
-  require values.size == times.size, 0 <= at < times.size, not anchors.is_empty()
-  require every anchor in anchors { 0 <= anchor < times.size }
+fn Curve.subtract_rough_fit(edit self, times: [F64], basis: [BasisCurve]) -> List<Term> {
+  require @values.size == times.size, not basis.is_empty()
+  proved require fits(basis, times.size)
 
-  spec is_tame = anchors.size <= min(3, times_apart(times, least_step))
+  spec is_tame = basis.size <= min(3, times_apart(times, least_step))
     and are_modest(times)
-    and are_within(values, 2.01)
+    and are_within(old @values, 2.01)
 
-  claim result.values.size == times.size
-  claim if is_tame { result.is_within(600.0, 3e44) }
+  claim @values.size == times.size
+  claim if is_tame { are_within(@values, 600.0) and are_tame(result) }
 
-  largest = largest_magnitude(values)
+  largest = largest_magnitude(@values)
 
   // No value counts as less than this, or a run of zeros could be followed until it underflowed.
   least = F64.epsilon() * largest
-  var rest = Curve { values: copy values }
-  var newton = Curve { values: List.filled(times.size, 1.0) }
+  var newton = Curve { values: List.filled(times.size, 1.0) }, last_factor: Factor? = none
+  var terms = List<Term>()
   proof constant_has_survivors(times, newton.values, times.size)
-  for term in 0..anchors.size {
-    invariant rest.values.size == times.size and newton.values.size == times.size
+  for term in 0..basis.size {
+    invariant @values.size == times.size and newton.values.size == times.size
     invariant if is_tame { has_survivors(times, newton.values, term) }
-    invariant if is_tame { newton.is_newton(term) and rest.is_rough(term) }
+    invariant if is_tame { newton.is_newton() and @is_rough(term) }
 
-    root = anchors.min_by(i => (rest.values[i].abs() + least) / newton.values[i].abs())
-      else panic("there is an anchor")
-    multiple = rest.values[root] / newton.values[root]
+    best = basis.min_by(member => {
+      (@values[member.anchor].abs() + least) / newton.values[member.anchor].abs()
+    }) else panic("there is an anchor")
+
+    multiple = @values[best.anchor] / newton.values[best.anchor]
 
     // Underflow can leave no anchor that's of use. A huge multiple would add more rounding than it
     // saved, and Gram-Schmidt finds the same fit from whatever is left.
     if not (multiple.abs() <= 64.0 * largest) { break }
-    prove if is_tame { rest.minus(multiple, newton).is_rough(term + 1) } by {
-      rough_fit_stays_bounded(rest, multiple, newton, term)
+    prove if is_tame { @minus(multiple, newton).is_rough(term + 1) } by {
+      rough_fit_stays_bounded(self, multiple, newton, term)
     }
 
-    rest.subtract(multiple, newton)
-    if term + 1 == anchors.size or not newton.raise_degree(times, at, root) { break }
+    @subtract(multiple, newton)
+    if last_factor is some(factor) { terms.push(Term { factor, multiple }) }
+    if term + 1 == basis.size { break }
+    last_factor = newton.raise_degree(times, best.anchor) else break
   }
 
-  rest
+  terms
 }
 
 // Multiplies one of Newton's polynomials by (time - times[point]), and scales it so that its
-// largest value has size 1. Returns false if it's zero at every point, because each time is a root.
-fn Curve.raise_degree(edit self, times: [F64], at: Int, point: Int) -> Bool {
-  require @values.size == times.size, 0 <= at < times.size, 0 <= point < times.size
+// largest value has size 1. Returns none if it's zero at every point, because each time is a root.
+fn Curve.raise_degree(edit self, times: [F64], point: Int) -> Factor? {
+  require @values.size == times.size, 0 <= point < times.size
 
   claim every degree in 0..4 {
     if can_raise(times, old @values, degree) {
-      result and has_survivors(times, @values, degree + 1)
+      result is not none and has_survivors(times, @values, degree + 1)
     }
   }
 
   claim every degree in 0..2 {
-    if can_raise(times, old @values, degree) and (old self).is_newton(degree) {
-      @is_newton(degree + 1) and adds_a_root(old @values, @values, point)
+    if can_raise(times, old @values, degree) and (old self).is_newton() {
+      @is_newton()
+        and adds_a_root(old @values, @values, point)
+        and result is some(factor)
+        and factor.is_tame(degree)
     }
   }
 
   root = times[point]
-  distance = times[at] - root
-  @curvature = @curvature * distance + 2.0 * @slope
-  @slope = @slope * distance + @values[at]
   for i, time in times { @values[i] *= time - root }
 
   spec products = @values
   largest = largest_magnitude(@values)
   proof raising_leaves_survivors(times, old @values, root, @values, largest)
-  if largest == 0.0 { return false }
+  if largest == 0.0 { return none }
 
   for edit value in @values { value /= largest }
-  @slope /= largest
-  @curvature /= largest
   prove every degree in 0..2 {
-    if can_raise(times, old @values, degree) and (old self).is_newton(degree) {
-      @is_newton(degree + 1) and adds_a_root(old @values, @values, point)
+    if can_raise(times, old @values, degree) and (old self).is_newton() {
+      @is_newton()
+        and adds_a_root(old @values, @values, point)
+        and Factor { root, scale: largest }.is_tame(degree)
     }
   } by {
-    raising_stays_bounded(times, at, old self, point, products, largest, self, degree)
+    raising_stays_bounded(times, old self, point, products, largest, self, degree)
   }
 
-  true
+  Factor { root, scale: largest }
 }
 
-// Subtracts the multiple of `other` that leaves this curve orthogonal to it.
-fn Curve.subtract_part_along(edit self, other: BasisCurve) {
-  require @values.size == other.curve.values.size
+// Subtracts the multiple of each basis curve that leaves this orthogonal to it, and returns those.
+fn Curve.subtract_parts_along(edit self, basis: [BasisCurve]) -> List<F64> {
+  proved require fits(basis, @values.size)
 
-  claim identical(self, (old self).without_part_along(other))
+  claim identical(self, (old self).without_parts_along(basis))
+  claim result.size == basis.size and every k, part in result {
+    identical(part, (old self).without_parts_along(basis[..k]).multiple_of(basis[k]))
+  }
 
-  @subtract(@dot(other.curve) / other.squared_length, other.curve)
+  var parts = List<F64>()
+  for done, member in basis {
+    invariant identical(self, (old self).without_parts_along(basis[..done]))
+    invariant parts.size == done and every k, part in parts {
+      identical(part, (old self).without_parts_along(basis[..k]).multiple_of(basis[k]))
+    }
+
+    part = @dot(member.curve) / member.squared_length
+    @subtract(part, member.curve)
+    parts.push(part)
+  }
+
+  parts
 }
 
 fn Curve.subtract(edit self, multiple: F64, other: Curve) {
@@ -220,8 +290,6 @@ fn Curve.subtract(edit self, multiple: F64, other: Curve) {
   claim identical(self, (old self).minus(multiple, other))
 
   for i, value in other.values { @values[i] -= multiple * value }
-  @slope -= multiple * other.slope
-  @curvature -= multiple * other.curvature
 }
 
 fn Curve.dot(self, other: Curve) -> F64 {

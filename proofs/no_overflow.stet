@@ -31,11 +31,7 @@ spec fn Curve.minus(self, multiple: F64, other: Curve) -> Curve {
 
   claim result.values.size == @values.size
 
-  Curve {
-    values: range_list(0, @values.size).map(i => @values[i] - multiple * other.values[i]),
-    slope: @slope - multiple * other.slope,
-    curvature: @curvature - multiple * other.curvature,
-  }
+  Curve { values: range_list(0, @values.size).map(i => @values[i] - multiple * other.values[i]) }
 }
 
 spec fn Curve.without_parts_along(self, basis: [BasisCurve]) -> Curve {
@@ -48,26 +44,35 @@ spec fn Curve.without_parts_along(self, basis: [BasisCurve]) -> Curve {
 }
 
 spec fn fits(basis: [BasisCurve], size: Int) -> Bool {
-  every member in basis {
-    member.curve.values.size == size and 0 <= member.anchor < size
+  every k, member in basis {
+    member.curve.values.size == size and 0 <= member.anchor < size and member.parts.size == k
   }
 }
 
-spec fn Curve.has_rates_within(self, bound: F64) -> Bool {
-  @slope.abs() <= bound and @curvature.abs() <= bound
-}
-
-spec fn Curve.is_within(self, values: F64, rates: F64) -> Bool {
-  are_within(@values, values) and @has_rates_within(rates)
-}
+spec fn Curve.is_within(self, bound: F64) -> Bool { are_within(@values, bound) }
 
 spec fn Curve.is_constant(self) -> Bool {
-  @has_rates_within(0.0) and every value in @values { value == 1.0 }
+  every value in @values { value == 1.0 }
 }
 
-spec fn Curve.is_newton(self, degree: Int) -> Bool {
-  @is_within(1.0, if degree == 0 { 0.0 } else if degree == 1 { 2.6e13 } else { 4e41 })
-    and any value in @values { value.abs() >= 0.99 }
+spec fn Curve.is_newton(self) -> Bool {
+  @is_within(1.0) and any value in @values { value.abs() >= 0.99 }
+}
+
+// What's known of the factor that raises one of Newton's polynomials from this degree, 0 or 1.
+spec fn Factor.is_tame(self, degree: Int) -> Bool {
+  @root.abs() <= 2.01 and (if degree == 0 { 4e-14 } else { 4e-28 }) <= @scale <= 4.1
+}
+
+// What's known of the terms of a line or a parabola.
+spec fn are_tame(terms: [Term]) -> Bool {
+  terms.size <= 2 and every k, term in terms {
+    term.factor.is_tame(k) and term.multiple.abs() <= if k == 0 { 7e21 } else { 2.6e16 }
+  }
+}
+
+pub spec fn Solution.has_tame_rates(self) -> Bool {
+  are_modest(@times) and are_tame(@rough) and are_tame(@fine)
 }
 
 // Whether the roots are kept, and there's a new one at `point`.
@@ -80,15 +85,15 @@ spec fn adds_a_root(before: [F64], after: [F64], point: Int) -> Bool {
 // What's known of the values once so many terms of the rough fit have been subtracted.
 spec fn Curve.is_rough(self, terms: Int) -> Bool {
   match terms {
-    0 => @is_within(3.0, 0.0)
-    1 => @is_within(150.0, 1.0)
-    2 => @is_within(300.0, 1e16)
-    else => @is_within(600.0, 3e44)
+    0 => @is_within(3.0)
+    1 => @is_within(150.0)
+    2 => @is_within(300.0)
+    else => @is_within(600.0)
   }
 }
 
-spec fn BasisCurve.is_bounded(self, values: F64, rates: F64, least_squared_length: F64) -> Bool {
-  @curve.is_within(values, rates) and least_squared_length <= @squared_length <= 1e20
+spec fn BasisCurve.is_bounded(self, values: F64, least_squared_length: F64) -> Bool {
+  @curve.is_within(values) and least_squared_length <= @squared_length <= 1e20
 }
 
 // What's known of the first three basis curves.
@@ -97,12 +102,12 @@ spec fn is_bounded(basis: [BasisCurve], size: Int) -> Bool {
     and 1 <= size <= 10_000
     and basis.size <= 3
     and (if basis.size >= 1 {
-      basis[0].curve.is_constant() and basis[0].is_bounded(1.0, 0.0, 0.99 * F64(size))
+      basis[0].curve.is_constant() and basis[0].is_bounded(1.0, 0.99 * F64(size))
     })
-    and (if basis.size >= 2 { basis[1].is_bounded(2.1, 2.7e13, 0.2) })
+    and (if basis.size >= 2 { basis[1].is_bounded(2.1, 0.2) })
     and (if basis.size == 3 {
       values = basis[2].curve.values
-      basis[2].is_bounded(5.1e5, 4.1e41, 0.039)
+      basis[2].is_bounded(5.1e5, 0.039)
         and identical(basis[2].squared_length, sum_of_products(values, values, size))
     })
 }
@@ -112,7 +117,7 @@ spec fn is_sound(basis: [BasisCurve], newton: Curve) -> Bool {
   is_bounded(basis, newton.values.size)
     and (if basis.size <= 1 { newton.is_constant() })
     and (if basis.size == 2 {
-      newton.is_newton(1)
+      newton.is_newton()
         and newton.values[basis[1].anchor].abs() >= 0.99
         and (any value in newton.values { value == 0.0 })
         and identical(basis[1].curve, newton.without_part_along(basis[0]))
@@ -121,7 +126,6 @@ spec fn is_sound(basis: [BasisCurve], newton: Curve) -> Bool {
 
 proof fn raising_stays_bounded(
   times: [F64],
-  at: Int,
   before: Curve,
   point: Int,
   products: [F64],
@@ -129,8 +133,8 @@ proof fn raising_stays_bounded(
   after: Curve,
   degree: Int,
 ) {
-  require 0 <= degree < 2, can_raise(times, before.values, degree), before.is_newton(degree)
-  require 0 <= at < times.size, times.size == products.size == after.values.size
+  require 0 <= degree < 2, can_raise(times, before.values, degree), before.is_newton()
+  require times.size == products.size == after.values.size
   require 0 <= point < times.size
 
   spec root = times[point]
@@ -138,24 +142,14 @@ proof fn raising_stays_bounded(
   require every i in 0..times.size { identical(products[i], before.values[i] * (times[i] - root)) }
   require is_largest_magnitude(largest, products)
   require every i in 0..times.size { identical(after.values[i], products[i] / largest) }
-  require identical(after.slope, (before.slope * (times[at] - root) + before.values[at]) / largest)
-  require identical(
-    after.curvature,
-    (before.curvature * (times[at] - root) + 2.0 * before.slope) / largest,
-  )
 
-  claim after.is_newton(degree + 1) and adds_a_root(before.values, after.values, point)
+  claim after.is_newton() and adds_a_root(before.values, after.values, point)
+  claim Factor { root, scale: largest }.is_tame(degree)
 
   prove root.abs() <= 2.01
 
   raising_one_degree(times, before.values, root, products, largest, after.values, degree)
   prove 4.0 * least_value(degree + 1) <= largest <= 4.1
-  prove (times[at] - root).abs() <= 4.03
-  prove after.has_rates_within(if degree == 0 { 2.6e13 } else { 4e41 }) by {
-    spec (slope, curvature, distance) = (before.slope, before.curvature, times[at] - root)
-    rates_grow(before.values[at], slope, curvature, distance, largest, degree)
-  }
-
   prove every i in 0..times.size {
     if products[i].abs() == largest { after.values[i].abs() >= 0.99 }
   } by {
@@ -168,24 +162,6 @@ proof fn raising_stays_bounded(
   } by {
     root_is_zero(before.values[i], times[i], root, largest)
   }
-}
-
-proof fn rates_grow(
-  value: F64,
-  slope: F64,
-  curvature: F64,
-  distance: F64,
-  largest: F64,
-  degree: Int,
-) {
-  spec before = if degree == 0 { 0.0 } else { 2.6e13 }
-  spec after = if degree == 0 { 2.6e13 } else { 4e41 }
-
-  require 0 <= degree < 2, 4.0 * least_value(degree + 1) <= largest <= 4.1, distance.abs() <= 4.03
-  require value.abs() <= 1.0, slope.abs() <= before, curvature.abs() <= before
-
-  claim ((slope * distance + value) / largest).abs() <= after
-  claim ((curvature * distance + 2.0 * slope) / largest).abs() <= after
 }
 
 proof fn peak_is_one(product: F64, largest: F64) {
@@ -206,8 +182,7 @@ proof fn basis_stays_sound(basis: [BasisCurve], previous: Curve, newton: Curve, 
   require if basis.is_empty() {
     newton.is_constant()
   } else {
-    newton.is_newton(basis.size)
-      and adds_a_root(previous.values, newton.values, basis[basis.size - 1].anchor)
+    newton.is_newton() and adds_a_root(previous.values, newton.values, basis[basis.size - 1].anchor)
   }
 
   require 0 <= next.anchor < newton.values.size, newton.values[next.anchor].abs() >= 0.99
@@ -227,48 +202,55 @@ proof fn basis_stays_sound(basis: [BasisCurve], previous: Curve, newton: Curve, 
       unfold newton.without_parts_along(basis) 2
     }
 
-    subtracting_constant(newton, basis[0], 1.0, 2.6e13)
-    prove next.curve.is_within(2.1, 2.7e13)
+    subtracting_constant(newton, basis[0], 1.0)
+    prove next.curve.is_within(2.1)
     line_is_not_small(newton, basis[0])
     squares_add_up(next.curve.values, size, 2.1, 0.48)
-    prove next.is_bounded(2.1, 2.7e13, 0.2)
+    prove next.is_bounded(2.1, 0.2)
   } else {
     spec partly = newton.without_part_along(basis[0])
     prove identical(next.curve, partly.without_part_along(basis[1])) by {
       unfold newton.without_parts_along(basis) 3
     }
 
-    subtracting_constant(previous, basis[0], 1.0, 2.6e13)
-    subtracting_constant(newton, basis[0], 1.0, 4e41)
-    subtracting(partly, basis[1], 2.1, 4.05e41, 2.1, 2.7e13, 0.2, 2.35e5)
-    prove next.curve.is_within(5.1e5, 4.1e41)
+    subtracting_constant(previous, basis[0], 1.0)
+    subtracting_constant(newton, basis[0], 1.0)
+    subtracting(partly, basis[1], 2.1, 2.1, 0.2, 2.35e5)
+    prove next.curve.is_within(5.1e5)
     parabola_is_not_small(previous, newton, basis[0], basis[1])
     squares_add_up(next.curve.values, size, 5.1e5, 0.2)
-    prove next.is_bounded(5.1e5, 4.1e41, 0.039)
+    prove next.is_bounded(5.1e5, 0.039)
   }
 }
 
-proof fn rates_stay_finite(readings: Curve, basis: [BasisCurve]) {
-  require is_bounded(basis, readings.values.size), basis.size >= 1
-  require readings.is_within(600.0, 3e44)
+proof fn parts_are_bounded(readings: Curve, basis: [BasisCurve]) {
+  require is_bounded(basis, readings.values.size), basis.size >= 1, readings.is_within(600.0)
 
-  claim readings.without_parts_along(basis).has_rates_within(2e59) by {
-    unfold readings.without_parts_along(basis) 4
+  claim if basis.size >= 2 {
+    readings.without_parts_along(basis[..1]).multiple_of(basis[1]).abs() <= 1.5e8
+  } by {
+    unfold readings.without_parts_along(basis[..1]) 2
   }
 
-  subtracting_constant(readings, basis[0], 600.0, 3e44)
+  claim if basis.size == 3 {
+    readings.without_parts_along(basis[..2]).multiple_of(basis[2]).abs() <= 2.6e16
+  } by {
+    unfold readings.without_parts_along(basis[..2]) 3
+  }
+
+  subtracting_constant(readings, basis[0], 600.0)
   if basis.size >= 2 {
     spec first = readings.without_part_along(basis[0])
-    subtracting(first, basis[1], 1300.0, 3.1e44, 2.1, 2.7e13, 0.2, 1.5e8)
+    subtracting(first, basis[1], 1300.0, 2.1, 0.2, 1.5e8)
     if basis.size == 3 {
       spec second = first.without_part_along(basis[1])
 
       // A basis curve with a large value has a large length to divide by.
       if are_within(basis[2].curve.values, 300.0) {
-        subtracting(second, basis[2], 3.2e8, 3.2e44, 300.0, 4.1e41, 0.039, 2.6e16)
+        subtracting(second, basis[2], 3.2e8, 300.0, 0.039, 2.6e16)
       } else {
         squares_add_up(basis[2].curve.values, readings.values.size, 5.1e5, 300.0)
-        subtracting(second, basis[2], 3.2e8, 3.2e44, 5.1e5, 4.1e41, 8e4, 2.6e16)
+        subtracting(second, basis[2], 3.2e8, 5.1e5, 8e4, 2.6e16)
       }
     }
   }
@@ -276,20 +258,20 @@ proof fn rates_stay_finite(readings: Curve, basis: [BasisCurve]) {
 
 proof fn rough_fit_stays_bounded(rest: Curve, multiple: F64, newton: Curve, term: Int) {
   require 0 <= term < 3, rest.values.size == newton.values.size
-  require rest.is_rough(term), newton.is_newton(term), multiple.abs() <= 130.0
+  require rest.is_rough(term), newton.is_newton(), multiple.abs() <= 130.0
 
   claim rest.minus(multiple, newton).is_rough(term + 1) by { cases term }
 }
 
-proof fn subtracting_constant(curve: Curve, constant: BasisCurve, values: F64, rates: F64) {
+proof fn subtracting_constant(curve: Curve, constant: BasisCurve, values: F64) {
   spec size = curve.values.size
 
   require 1 <= size <= 10_000, size == constant.curve.values.size
   require constant.curve.is_constant(), 0.99 * F64(size) <= constant.squared_length <= 1e20
-  require 1.0 <= values <= 600.0, 0.0 <= rates <= 1e50, curve.is_within(values, rates)
+  require 1.0 <= values <= 600.0, curve.is_within(values)
 
   claim curve.multiple_of(constant).abs() <= 1.05 * values
-  claim curve.without_part_along(constant).is_within(2.09 * values, 1.001 * rates + 0.5)
+  claim curve.without_part_along(constant).is_within(2.09 * values)
 
   prove every i in 0..size {
     (curve.values[i] * constant.curve.values[i]).abs() <= 1.001 * values
@@ -320,26 +302,20 @@ proof fn subtracting(
   curve: Curve,
   other: BasisCurve,
   values: F64,
-  rates: F64,
   other_values: F64,
-  other_rates: F64,
   length: F64,
   multiple: F64,
 ) {
   spec size = curve.values.size
 
   require size <= 10_000, size == other.curve.values.size
-  require curve.is_within(values, rates), other.is_bounded(other_values, other_rates, length)
-  require 1.0 <= values <= 4e8,
-    1.0 <= other_values <= 1e6,
-    1.0 <= rates <= 1e45,
-    1.0 <= other_rates <= 1e42
+  require curve.is_within(values), other.is_bounded(other_values, length)
+  require 1.0 <= values <= 4e8, 1.0 <= other_values <= 1e6
   require 0.01 <= length <= 1e5, 1.03e4 * (values * other_values) / length <= multiple
   require 1.0 <= multiple <= 3e17
 
   claim curve.multiple_of(other).abs() <= multiple
-  claim curve.without_part_along(other)
-    .is_within(1.01 * (values + multiple * other_values), 1.01 * (rates + multiple * other_rates))
+  claim curve.without_part_along(other).is_within(1.01 * (values + multiple * other_values))
 
   spec found = curve.multiple_of(other)
   prove every i in 0..size {
@@ -362,9 +338,6 @@ proof fn subtracting(
       other_values,
     )
   }
-
-  difference_is_bounded(curve.slope, found, other.curve.slope, rates, multiple, other_rates)
-  difference_is_bounded(curve.curvature, found, other.curve.curvature, rates, multiple, other_rates)
 }
 
 proof fn product_is_bounded(x: F64, y: F64, most_x: F64, most_y: F64) {
@@ -440,7 +413,7 @@ proof fn square_adds(sum: F64, value: F64, n: Int, least: F64) {
 proof fn line_is_not_small(line: Curve, constant: BasisCurve) {
   require line.values.size == constant.curve.values.size, constant.curve.is_constant()
   require line.multiple_of(constant).abs() <= 2.0,
-    line.is_newton(1),
+    line.is_newton(),
     any value in line.values { value == 0.0 }
 
   claim any value in line.without_part_along(constant).values { value.abs() >= 0.48 }
@@ -463,8 +436,8 @@ proof fn parabola_is_not_small(
 ) {
   require line.values.size == parabola.values.size == constant.curve.values.size
   require constant.curve.is_constant(), identical(sloping.curve, line.without_part_along(constant))
-  require line.is_newton(1),
-    parabola.is_newton(2),
+  require line.is_newton(),
+    parabola.is_newton(),
     adds_a_root(line.values, parabola.values, sloping.anchor)
   require line.values[sloping.anchor].abs() >= 0.99
   require any value in line.values { value == 0.0 }

@@ -10,6 +10,12 @@ spec fn Scaled.is_scaled_from(self, numbers: [F64]) -> Bool {
     }
 }
 
+spec fn Fit.has_tame_rates(self) -> Bool {
+  @solution.has_tame_rates()
+    and -101 <= @value_exponent <= @time_exponent
+    and 0 <= @time_exponent <= 101
+}
+
 proof fn unit_is_within_half(largest: F64) {
   spec exponent = largest.frexp().1 - 1
 
