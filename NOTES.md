@@ -33,6 +33,8 @@ These are for counted windows and time windows alike.
 14. Adding a sample that brings no estimate is quick, however many samples are waiting or share a
     time. That's on average, since a call now and then has to grow the memory or drop old samples.
 15. If no reading has to be moved, a period changes no answer, up to rounding, however large it is.
+16. When one call returns many estimates from the same window, its time grows with their number plus
+    the window's size, and not with the two multiplied.
 
 ## Other rules
 - "Too few" distinct times is fewer than the degree plus one. There's no falling back to a lower

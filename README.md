@@ -151,9 +151,21 @@ added, so later samples of the same time aren't in its fit.
 | `window_start`, `window_end`, `window_size` | The samples that were fitted. |
 
 At the start, and after a gap, the window is still filling, so the first estimates are noisier and
-may have no slope. Each estimate takes time in proportion to window × (degree + 1)²: about 0.5 µs
-for a quadratic through 9 samples, and 35 µs through 1,001. Only one window is kept in memory. A
-time window has no limit on its size, so it grows for as long as the samples' clock is stuck.
+may have no slope.
+
+## Time and memory
+The time depends on how many different windows are fitted, and how large they are.
+- A fit takes time in proportion to its window's size × (degree + 1)²: about 0.5 µs for a quadratic
+  through 9 samples, and 20 µs through 1,001.
+- Estimates that come from one call and have the same window share one fit, and each then takes time
+  in proportion to the degree. So samples that share a time, or a burst that fits inside the window,
+  cost one fit in all. Estimates that come from different calls are fitted apart, as they all are
+  with an `ahead` of 0.
+- A call that brings no estimate is quick on average, however many samples are waiting or share a
+  time.
+
+Only one window is kept in memory, with some room to spare. A time window has no limit on its size,
+so it grows for as long as the samples' clock is stuck.
 
 ## What's proved
 The proofs say which samples are fitted, and when an estimate comes. That a value, slope, curvature
@@ -218,6 +230,7 @@ unless it says otherwise.
 - If no reading has to be moved, a period of any size changes no answer, up to rounding.
 - With a period, polynomials of degree 0 to 5 get their rates, as accurately as without one. Turns
   are counted apart from the fit, so the rates lose no digits as the turns add up.
+- The time that calls take, on windows of up to 600,000 samples.
 - That every sample of the window counts in those numbers, and that there's no scatter when no
   sample is spare.
 - That a slope is given outside the limits above, up to degree 100 and for times one bit apart, and

@@ -3,7 +3,7 @@
 // A reading is split into its phase and a number of whole periods, and only the phase is kept.
 // Whole turns are counted apart from it, and added to the smoothed value last. Adding them to the
 // readings instead would cost the fit more digits the longer that the stream ran.
-import ./fit { Estimate, Sample, distinct_times, if_finite, is_in_order }
+import ./fit { Estimate, Fit, Sample, distinct_times, if_finite, is_in_order }
 
 pub type Period { length: F64 }
 
@@ -60,6 +60,17 @@ pub fn Period.estimate(self, window: [Sample], at: Int, degree: Int, latest: Win
   claim if result.curvature is some(curvature) { degree >= 2 and curvature.is_finite() }
   claim if window.size > degree + 1 { result.scatter is not none }
 
+  @fit(window, degree, latest).estimate(window, at)
+}
+
+// The fit through a window's moved readings, less `base` periods, in multiples of `unit`.
+pub type MovedFit { relative: Fit, period: Period, base: F64, unit: F64 }
+
+pub fn Period.fit(self, window: [Sample], degree: Int, latest: Winding) -> MovedFit {
+  require not window.is_empty(), degree >= 0
+
+  claim result.size() == window.size
+
   phases = window.map(sample => @phase(sample.value))
   var turns = List.filled(window.size, latest.turns)
   for i in reverse 1..window.size { turns[i - 1] = turns[i] - @turn(phases[i - 1], phases[i]) }
@@ -78,14 +89,22 @@ pub fn Period.estimate(self, window: [Sample], at: Int, degree: Int, latest: Win
   }
 
   proof same_times_count_alike(window, moved)
-  found = fit.estimate(moved, at, degree)
+  MovedFit { relative: Fit.new(moved, degree), period: self, base, unit }
+}
+
+pub fn MovedFit.size(self) -> Size { @relative.size() }
+
+// Reads the fit at `window[at]`, where the window has the readings as they were given.
+pub fn MovedFit.estimate(self, window: [Sample], at: Int) -> Estimate {
+  require 0 <= at < window.size, window.size == @size()
+
+  found = @relative.estimate(window, at)
   Estimate {
     ..found,
-    raw: window[at].value,
-    value: base.mul_add(@length / unit, found.value) * unit,
-    slope: scale_back(found.slope, unit),
-    curvature: scale_back(found.curvature, unit),
-    scatter: found.scatter.map(scatter => scatter * unit),
+    value: @base.mul_add(@period.length / @unit, found.value) * @unit,
+    slope: scale_back(found.slope, @unit),
+    curvature: scale_back(found.curvature, @unit),
+    scatter: found.scatter.map(scatter => scatter * @unit),
   }
 }
 

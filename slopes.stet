@@ -7,7 +7,7 @@ pub module
 
 must not panic
 
-import ./fit { is_in_order }
+import ./fit { Fit, is_in_order }
 import ./period { Period, Winding, winding_of }
 import ./reach { Count, Reach, Span }
 import ./window { Window }
@@ -165,6 +165,30 @@ fn Settings.estimate(self, window: [Sample], at: Int, winding: Winding) -> Estim
     period.estimate(window, at, @degree, winding)
   } else {
     fit.estimate(window, at, @degree)
+  }
+}
+
+// The estimates for `window[first..end]`, which all have the whole window, and so share one fit.
+fn Settings.estimates(
+  self,
+  window: [Sample],
+  first: Int,
+  end: Int,
+  winding: Winding,
+) -> List<Estimate> {
+  require 0 <= first < end <= window.size
+
+  claim result.size == end - first
+  claim every i, estimate in result {
+    is_fit(estimate, window, first + i, @degree, @period, winding)
+  }
+
+  if @period is some(period) {
+    shared = period.fit(window, @degree, winding)
+    List.filled_by(end - first, i => shared.estimate(window, first + i))
+  } else {
+    shared = Fit.new(window, @degree)
+    List.filled_by(end - first, i => shared.estimate(window, first + i))
   }
 }
 
@@ -375,15 +399,39 @@ fn Smoother.release(edit self, count: Int, now: F64) -> List<Estimate> {
 
   claim result.size == count and every i, estimate in result { (old self).gives(estimate, i) }
 
-  @now = now
-  @settings.trim(edit @window, @pending, @now)
   var estimates = List<Estimate>()
-  for _ in 0..count {
-    estimates.push(@settings.estimate(@window.samples(), @window.size() - @pending, @winding))
-    @pending -= 1
-    @settings.trim(edit @window, @pending, @now)
+  while estimates.size < count {
+    estimates.append(@answer_from_window(count - estimates.size))
   }
 
+  @now = now
+  @settings.trim(edit @window, @pending, @now)
+  estimates
+}
+
+// Answers the oldest pending sample, and those after it that have the same window, up to `most`.
+fn Smoother.answer_from_window(edit self, most: Int) -> List<Estimate> {
+  require 1 <= most <= @pending
+
+  claim 1 <= result.size <= most and every i, estimate in result { (old self).gives(estimate, i) }
+  claim identical(self, Smoother {
+    ..old self,
+    window: @window,
+    pending: old @pending - result.size,
+  })
+
+  proof kept_are_enough(
+    @settings,
+    @window.samples(),
+    @run,
+    earliest_time(@window.samples(), @pending, @now),
+  )
+  (samples, first) = (@window.samples(), @window.size() - @pending)
+  var end = first + 1
+  while end < first + most and @window.is_all_taken(@settings.reach, samples[end].time) { end += 1 }
+  estimates = @settings.estimates(samples, first, end, @winding)
+  @pending -= estimates.size
+  @settings.trim(edit @window, @pending, @now)
   estimates
 }
 

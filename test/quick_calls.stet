@@ -89,10 +89,8 @@ fn main() {
           var smoother = window.smoother(period)
           for i in 0..count { _ = smoother.push(clocking.time(0.0, i), F64(100 * i % 360)) }
           release_each_way(name, smoother, window is :counted)
-          if count == 3 {
-            _ = smoother.flush()
-            go_on_from(name, smoother)
-          }
+          _ = smoother.flush()
+          if count != many / 20 { go_on_from(name, smoother) }
         }
       }
     }
