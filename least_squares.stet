@@ -125,6 +125,7 @@ fn make_basis(times: [F64], terms: Int) -> List<BasisCurve> {
 
   var newton = Curve { values: List.filled(times.size, 1.0) }
   var basis = List<BasisCurve>()
+  basis.reserve(min(terms, times.size))
   for term in 0..terms {
     invariant basis.size == term and newton.values.size == times.size
     invariant fits(basis, times.size)
@@ -269,16 +270,15 @@ fn Curve.subtract_parts_along(edit self, basis: [BasisCurve]) -> List<F64> {
     identical(part, (old self).without_parts_along(basis[..k]).multiple_of(basis[k]))
   }
 
-  var parts = List<F64>()
+  var parts = List.filled(basis.size, 0.0)
   for done, member in basis {
     invariant identical(self, (old self).without_parts_along(basis[..done]))
-    invariant parts.size == done and every k, part in parts {
+    invariant parts.size == basis.size and every k, part in parts[..done] {
       identical(part, (old self).without_parts_along(basis[..k]).multiple_of(basis[k]))
     }
 
-    part = @dot(member.curve) / member.squared_length
-    @subtract(part, member.curve)
-    parts.push(part)
+    parts[done] = @dot(member.curve) / member.squared_length
+    @subtract(parts[done], member.curve)
   }
 
   parts

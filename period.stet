@@ -72,8 +72,11 @@ pub fn Period.fit(self, window: [Sample], degree: Int, latest: Winding) -> Moved
   claim result.size() == window.size
 
   phases = window.map(sample => @phase(sample.value))
-  var turns = List.filled(window.size, latest.turns)
-  for i in reverse 1..window.size { turns[i - 1] = turns[i] - @turn(phases[i - 1], phases[i]) }
+  var turns = List.filled(window.size, latest.turns), so_far = latest.turns
+  for i in reverse 1..window.size {
+    so_far -= @turn(phases[i - 1], phases[i])
+    turns[i - 1] = so_far
+  }
 
   // The fit leaves out the turns that all of the readings have made, so that it loses no digits as
   // they add up. That never makes a reading larger, which could drown or overflow it.
@@ -82,7 +85,7 @@ pub fn Period.fit(self, window: [Sample], degree: Int, latest: Winding) -> Moved
 
   // A few turns of an enormous period overflow, and the fit needs finite readings. A larger unit
   // would cost tiny numbers their digits, so it's only used then.
-  if not moved.all(sample => sample.value.is_finite()) {
+  if @length > 1e270 and not moved.all(sample => sample.value.is_finite()) {
     unit = F64(1).ldexp(64)
     shrunk = Period { length: @length / unit }
     moved = shrunk.move(window, phases.map(phase => phase / unit), turns, base)
