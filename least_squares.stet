@@ -95,9 +95,31 @@ pub fn Solution.rates(self, at: Int) -> Rates {
 }
 
 fn rates_of(terms: [Term], time: F64) -> Rates {
+  spec is_tame = are_tame(terms) and time.abs() <= 2.01
+
+  claim if is_tame {
+    result.slope.abs() <= 2e58 and result.curvature.abs() <= 2e58
+  }
+
   var sum = Rates {}
   var value = 1.0, slope = 0.0, curvature = 0.0  // These are of each Newton polynomial in turn.
-  for term in terms {
+  for done, term in terms {
+    invariant if is_tame {
+      match done {
+        0 => value == 1.0
+          and slope == 0.0
+          and curvature == 0.0
+          and sum.slope == 0.0
+          and sum.curvature == 0.0
+        1 => value.abs() <= 1.1e14
+          and slope.abs() <= 2.6e13
+          and curvature.abs() <= 1.0
+          and sum.slope.abs() <= 2e35
+          and sum.curvature.abs() <= 2e35
+        else => sum.slope.abs() <= 2e58 and sum.curvature.abs() <= 2e58
+      }
+    }
+
     (distance, scale) = (time - term.factor.root, term.factor.scale)
     curvature = (curvature * distance + 2.0 * slope) / scale
     slope = (slope * distance + value) / scale
@@ -155,13 +177,41 @@ fn make_basis(times: [F64], terms: Int) -> List<BasisCurve> {
 // Rewrites a sum of multiples of the basis curves as one of Newton's polynomials, less a constant.
 fn newton_terms(basis: [BasisCurve], take multiples: List<F64>) -> List<Term> {
   require multiples.size == basis.size
+  proved require every k, member in basis { member.parts.size == k }
+
+  spec is_tame = basis.size <= 3
+    and (every k, member in basis { is_tame_factor(member.factor, k) })
+    and (if basis.size >= 2 { (old multiples)[1].abs() <= 1.5e8 })
+    and (if basis.size == 3 {
+      (old multiples)[2].abs() <= 2.6e16 and basis[2].parts[1].abs() <= 2.35e5
+    })
+
+  claim if is_tame { are_tame(result) }
 
   for k in reverse 1..basis.size {
-    for j, part in basis[k].parts { multiples[j] -= multiples[k] * part }
+    invariant multiples.size == basis.size
+    invariant if is_tame and basis.size == 3 { identical(multiples[2], (old multiples)[2]) }
+    invariant if is_tame and basis.size >= 2 {
+      multiples[1].abs() <= if k == basis.size { 1.5e8 } else { 7e21 }
+    }
+
+    spec before = multiples
+    for j, part in basis[k].parts {
+      invariant multiples.size == basis.size and every i, multiple in multiples {
+        identical(
+          multiple,
+          if i < j { before[i] - before[k] * basis[k].parts[i] } else { before[i] },
+        )
+      }
+
+      multiples[j] -= multiples[k] * part
+    }
   }
 
   var terms = List<Term>()
   for k, member in basis {
+    invariant if is_tame { terms.size == max(k - 1, 0) and are_tame(terms) }
+
     if member.factor is some(factor) { terms.push(Term { factor, multiple: multiples[k] }) }
   }
 
@@ -196,6 +246,9 @@ fn Curve.subtract_rough_fit(edit self, times: [F64], basis: [BasisCurve]) -> Lis
     invariant @values.size == times.size and newton.values.size == times.size
     invariant if is_tame { has_survivors(times, newton.values, term) }
     invariant if is_tame { newton.is_newton() and @is_rough(term) }
+    invariant if is_tame {
+      are_tame(terms) and terms.size == max(term - 1, 0) and is_tame_factor(last_factor, term)
+    }
 
     best = basis.min_by(member => {
       (@values[member.anchor].abs() + least) / newton.values[member.anchor].abs()

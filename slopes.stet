@@ -401,9 +401,23 @@ fn Smoother.release(edit self, count: Int, now: F64) -> List<Estimate> {
 
   var estimates = List<Estimate>()
   while estimates.size < count {
+    invariant estimates.size <= count and identical(self, Smoother {
+      ..old self,
+      window: @window,
+      pending: old @pending - estimates.size,
+    })
+
+    invariant every i, estimate in estimates { (old self).gives(estimate, i) }
+
     estimates.append(@answer_from_window(count - estimates.size))
   }
 
+  proof kept_are_enough(
+    @settings,
+    @window.samples(),
+    @run,
+    earliest_time(@window.samples(), @pending, @now),
+  )
   @now = now
   @settings.trim(edit @window, @pending, @now)
   estimates
@@ -428,7 +442,12 @@ fn Smoother.answer_from_window(edit self, most: Int) -> List<Estimate> {
   )
   (samples, first) = (@window.samples(), @window.size() - @pending)
   var end = first + 1
-  while end < first + most and @window.is_all_taken(@settings.reach, samples[end].time) { end += 1 }
+  while end < first + most and @window.is_all_taken(@settings.reach, samples[end].time) {
+    invariant every i in first..end { @settings.reach.starts_at(samples, samples[i].time, 0) }
+
+    end += 1
+  }
+
   estimates = @settings.estimates(samples, first, end, @winding)
   @pending -= estimates.size
   @settings.trim(edit @window, @pending, @now)

@@ -40,7 +40,15 @@ pub fn Window.trim(edit self, reach: Reach, time: F64) {
       and (old @samples())[old @size() - @size() - 1].time < @samples()[0].time
   }
 
-  while not @is_all_taken(reach, time) { @drop_first() }
+  spec before = @samples()
+  proof times_from_each(before)
+  while not @is_all_taken(reach, time) {
+    invariant @size() <= before.size and identical(@samples(), before[before.size - @size()..])
+    invariant reach.skips(before, time, before.size - @size())
+    invariant (@size() == 0) == before.is_empty()
+
+    @drop_first()
+  }
 }
 
 // Whether the window for a sample at `time` reaches back to the first of these samples.

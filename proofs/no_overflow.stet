@@ -64,6 +64,11 @@ spec fn Factor.is_tame(self, degree: Int) -> Bool {
   @root.abs() <= 2.01 and (if degree == 0 { 4e-14 } else { 4e-28 }) <= @scale <= 4.1
 }
 
+// The same, for the last factor of a Newton polynomial of this degree.
+spec fn is_tame_factor(last: Factor?, degree: Int) -> Bool {
+  if degree == 0 { last is none } else { last is some(factor) and factor.is_tame(degree - 1) }
+}
+
 // What's known of the terms of a line or a parabola.
 spec fn are_tame(terms: [Term]) -> Bool {
   terms.size <= 2 and every k, term in terms {
@@ -105,9 +110,11 @@ spec fn is_bounded(basis: [BasisCurve], size: Int) -> Bool {
       basis[0].curve.is_constant() and basis[0].is_bounded(1.0, 0.99 * F64(size))
     })
     and (if basis.size >= 2 { basis[1].is_bounded(2.1, 0.2) })
+    and (every k, member in basis { is_tame_factor(member.factor, k) })
     and (if basis.size == 3 {
       values = basis[2].curve.values
       basis[2].is_bounded(5.1e5, 0.039)
+        and basis[2].parts[1].abs() <= 2.35e5
         and identical(basis[2].squared_length, sum_of_products(values, values, size))
     })
 }
@@ -187,6 +194,11 @@ proof fn basis_stays_sound(basis: [BasisCurve], previous: Curve, newton: Curve, 
 
   require 0 <= next.anchor < newton.values.size, newton.values[next.anchor].abs() >= 0.99
   require identical(next.curve, newton.without_parts_along(basis))
+  require is_tame_factor(next.factor, basis.size), next.parts.size == basis.size
+  require every k, part in next.parts {
+    identical(part, newton.without_parts_along(basis[..k]).multiple_of(basis[k]))
+  }
+
   require identical(
     next.squared_length,
     sum_of_products(next.curve.values, next.curve.values, newton.values.size),
@@ -211,6 +223,10 @@ proof fn basis_stays_sound(basis: [BasisCurve], previous: Curve, newton: Curve, 
     spec partly = newton.without_part_along(basis[0])
     prove identical(next.curve, partly.without_part_along(basis[1])) by {
       unfold newton.without_parts_along(basis) 3
+    }
+
+    prove identical(next.parts[1], partly.multiple_of(basis[1])) by {
+      unfold newton.without_parts_along(basis[..1]) 2
     }
 
     subtracting_constant(previous, basis[0], 1.0)
