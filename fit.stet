@@ -140,6 +140,8 @@ fn Fit.rates(self, at: Int) -> Rates {
   claim if @has_tame_rates() { result.slope.is_finite() and result.curvature.is_finite() }
 
   scaled = @solution.rates(at)
+
+  // Neither exponent is positive for a tame fit, so scaling back can't overflow.
   proof scaling_back_is_finite(scaled.slope, @value_exponent - @time_exponent)
   proof scaling_back_is_finite(scaled.curvature, @value_exponent - 2 * @time_exponent)
   Rates {

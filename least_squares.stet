@@ -150,7 +150,6 @@ fn make_basis(times: [F64], terms: Int) -> List<BasisCurve> {
   basis.reserve(min(terms, times.size))
   for term in 0..terms {
     invariant basis.size == term and newton.values.size == times.size
-    invariant fits(basis, times.size)
     invariant if is_tame { is_sound(basis, newton) }  // This is why no length is near zero.
     invariant if are_modest(times) and terms <= min(5, times_apart(times, least_step)) {
       has_survivors(times, newton.values, max(term - 1, 0))
@@ -189,7 +188,6 @@ fn newton_terms(basis: [BasisCurve], take multiples: List<F64>) -> List<Term> {
   claim if is_tame { are_tame(result) }
 
   for k in reverse 1..basis.size {
-    invariant multiples.size == basis.size
     invariant if is_tame and basis.size == 3 { identical(multiples[2], (old multiples)[2]) }
     invariant if is_tame and basis.size >= 2 {
       multiples[1].abs() <= if k == basis.size { 1.5e8 } else { 7e21 }
@@ -325,11 +323,6 @@ fn Curve.subtract_parts_along(edit self, basis: [BasisCurve]) -> List<F64> {
 
   var parts = List.filled(basis.size, 0.0)
   for done, member in basis {
-    invariant identical(self, (old self).without_parts_along(basis[..done]))
-    invariant parts.size == basis.size and every k, part in parts[..done] {
-      identical(part, (old self).without_parts_along(basis[..k]).multiple_of(basis[k]))
-    }
-
     parts[done] = @dot(member.curve) / member.squared_length
     @subtract(parts[done], member.curve)
   }

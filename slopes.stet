@@ -401,14 +401,6 @@ fn Smoother.release(edit self, count: Int, now: F64) -> List<Estimate> {
 
   var estimates = List<Estimate>()
   while estimates.size < count {
-    invariant estimates.size <= count and identical(self, Smoother {
-      ..old self,
-      window: @window,
-      pending: old @pending - estimates.size,
-    })
-
-    invariant every i, estimate in estimates { (old self).gives(estimate, i) }
-
     estimates.append(@answer_from_window(count - estimates.size))
   }
 
@@ -568,7 +560,6 @@ fn smooth_with(samples: [Sample], settings: Settings) -> List<Estimate> fails Ba
   for index, sample in samples {
     invariant identical(smoother.now, latest_time(samples[..index]))
     invariant identical(answered(estimates) + smoother.waiting(), samples[..index])
-    invariant estimates.size == index - smoother.pending
     invariant smoother.has_read(samples, index)
     invariant every i, estimate in estimates { settings.call_for(estimate, samples, i) }
 

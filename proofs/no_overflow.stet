@@ -244,14 +244,10 @@ proof fn parts_are_bounded(readings: Curve, basis: [BasisCurve]) {
 
   claim if basis.size >= 2 {
     readings.without_parts_along(basis[..1]).multiple_of(basis[1]).abs() <= 1.5e8
-  } by {
-    unfold readings.without_parts_along(basis[..1]) 2
   }
 
   claim if basis.size == 3 {
     readings.without_parts_along(basis[..2]).multiple_of(basis[2]).abs() <= 2.6e16
-  } by {
-    unfold readings.without_parts_along(basis[..2]) 3
   }
 
   subtracting_constant(readings, basis[0], 600.0)

@@ -127,9 +127,7 @@ internal proof fn flushing_catches_up(
 
   claim identical(early + told_due, untold_due)
 
-  prove every i, estimate in early + told_due { identical(estimate, untold_due[i]) } by {
-    prove identical(estimate, if i < early.size { early[i] } else { told_due[i - early.size] })
-  }
+  prove every i, estimate in early + told_due { identical(estimate, untold_due[i]) }
 }
 
 // The samples since the last gap settle each window, and so each estimate.

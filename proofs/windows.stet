@@ -51,29 +51,12 @@ proof fn answered_when_past(
   claim smoother.settings.call_for(estimate, samples, at)
 
   settings = smoother.settings
-  start = run_start(samples, settings.max_step, count - 1)
-  prove start <= at
-  prove run_start(samples, settings.max_step, at) == start
   prove identical(smoother.waiting()[i], samples[at])
-  prove settings.is_past(samples, at, count)
   prove every j in at + 1..count { not settings.is_past(samples, at, j) } by {
-    prove identical(smoother.run[j - start], samples[j])
-    prove samples[j].time <= smoother.now
-    prove not is_boundary(samples, settings.max_step, j)
-    prove if settings.reach is :timed(span) {
-      span.ahead > 0.0 and not (smoother.now - samples[at].time > span.ahead)
-    }
-
     if settings.reach is :timed(span) {
       later_is_further(samples[at].time, samples[j].time, smoother.now, span.ahead)
     }
-
-    prove if settings.reach is :timed(span) {
-      not (samples[j].time - samples[at].time > span.ahead)
-    }
   }
-
-  prove settings.window_end(samples, at, at + 1) == count
 }
 
 proof fn answered_at_once(smoother: Smoother, samples: [Sample], count: Int, estimate: Estimate) {
