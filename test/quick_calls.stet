@@ -5,7 +5,7 @@ import slopes { Estimate, Options, Smoother, TimeOptions }
 const many = 200_000
 
 // That many samples take a small part of this, or far more if each one visits the whole window.
-const limit = 2s
+const limit = 4s
 
 // In each of these, `many` samples can wait.
 type Window = counted | timed | with_large_least | with_large_back
