@@ -102,9 +102,10 @@ of 360, a step of 200 looks like one of -160, so sample often enough to stay und
 The smoothed value keeps counting through the wrap, and `value.floor_mod(360.0)` brings it back to
 the dial. Counting goes on after a flush, and starts again after a gap.
 
-A first reading, at the start or after a gap, that's more than 10¹² periods from 0 is moved as if the
-reading before it had been 0. Any other first reading is taken as it is. So a "no data" code such as
-9.97e36 doesn't drown the later headings. Its sample is still accepted, and `raw` is as you gave it.
+A first reading, at the start or after a gap, that's more than 10¹² periods from 0 is moved as if
+the reading before it had been 0. Any other first reading is taken as it is. So a "no data" code
+such as 9.97e36 doesn't drown the later headings, though like any wild reading it may shift them by
+a turn. Its sample is still accepted, and `raw` is as you gave it.
 
 ## Options
 A counted window takes `Options`.
@@ -182,8 +183,9 @@ unless it says otherwise.
   - A time window holds exactly the samples so far that `back`, `ahead` and `least` call for.
 - `window_start`, `window_end` and `window_size` are the first time, the last time and the size of
   the window that an estimate was made from.
-- Only one window of samples is kept, and no sample that has been dropped is ever needed. That puts
-  no limit on the size of a time window.
+- Only one window of samples is kept, and no sample that has been dropped is ever needed. Dropped
+  samples never take up more room than those that are kept. That puts no limit on the size of a time
+  window.
 - In a counted window, a sample is answered as soon as the chosen number of later ones have come. In
   a time window, it's as soon as a sample or a told time is more than `ahead` after it, or at once if
   `ahead` is 0. Only a flush or a gap brings it sooner, and a gap counts once a told time shows it.
@@ -220,6 +222,8 @@ unless it says otherwise.
   the least-squares fit. That's compared with exact arithmetic, on even, repeated and bursty times:
   the error is no more than moving each reading by 10⁻¹⁴ of the window's largest, and each step by
   10⁻¹⁴ of itself, could cause. Rounding adds up in a long window, to about 10⁻¹³ at 10,000 samples.
+  One exception is known. Readings of 0, 4, 5, 3 and 9 at times -2e83, -7e59, -8, 0 and 2e83, with
+  degree 3, give a curvature of 7.5e-167 at time 0, where 2.5e-167 is exact.
 - Small readings keep about 12 digits beside far larger ones, as in a burst before a long pause,
   down to the scatter or to 10⁻²⁸ of the largest reading.
 - Polynomials of degree 0 to 5 are also fed through `push`, `flush`, `declare_gap` and `smooth`, at
