@@ -94,7 +94,8 @@ read 10: heading 370.0, turning at 10.0
 ```
 Each reading is taken to have gone the short way round. Before it's fitted, it's moved by the whole
 number of periods that brings it nearest to the reading before it, as that one was moved. A step of
-exactly half a period counts as upward. Readings needn't lie between 0 and the period.
+exactly half a period counts as upward, but one in decimals, as from 76.1 to 256.1, is rounded and
+may go either way. Readings needn't lie between 0 and the period.
 
 **Something that really moves half a period or more between samples may be misread.** With a period
 of 360, a step of 200 looks like one of -160, so sample often enough to stay under that limit.
@@ -115,7 +116,7 @@ A counted window takes `Options`.
 | `window` | The most samples in one fit, which must be more than the degree. More remove more noise, and blur quick changes more. |
 | `delay` | How many later samples an estimate waits for: `:immediate` (none), `:centered` (`(window - 1) / 2`, the most accurate) or `:samples(n)`, with n less than the window. |
 | `degree` | 2 unless you say. 0 is a moving average, 1 adds a slope, and 2 or more add a curvature. |
-| `max_step` | Optional. A longer step between two samples is a gap. Leave some room above your usual step, since times are rounded. |
+| `max_step` | Optional. A longer step between two samples is a gap, and one of exactly this length isn't. Leave some room above your usual step, since times are rounded. |
 | `period` | Optional, for readings that wrap around. It must be finite and greater than 0, or the options fail with `:invalid_period`. |
 
 A time window takes `TimeOptions`, which has `degree`, `max_step` and `period` too.
@@ -136,7 +137,7 @@ added, so later samples of the same time aren't in its fit.
 | `Smoother.timed(options)` | Makes one with a time window, or fails with a `TimeOptionsError`. |
 | `push(time, value)` | Adds a sample, and returns the estimates that are due, oldest first. Times may repeat. It fails with a `SampleError` if the time goes back or a number isn't finite, and you can carry on. |
 | `advance_to(time)` | Tells the time without a sample, and returns the estimates that are now due. That's all of them if it's more than `max_step` after the latest sample, and short of that a counted window goes on waiting. You promise that no earlier sample will come, and `push` refuses one as `:out_of_order` until you call `declare_gap`. A time that has already passed does nothing, and one that isn't finite fails with a `SampleError`. |
-| `flush()` | Returns the estimates that are still pending. More samples may follow. |
+| `flush()` | Returns the estimates that are still pending. More samples may follow, and their fits still use the earlier ones. |
 | `declare_gap()` | Flushes and starts afresh. The next sample may have any time. |
 | `pending` | How many samples are waiting for their estimates. |
 | `slopes.smooth(samples, options)` | Smooths a whole list of `Sample { time, value }`. It fails with an `OptionsError`, or a `BadSample` that has the index. |
