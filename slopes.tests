@@ -346,3 +346,39 @@ test "a series for a time window is refused for bad options or a bad sample" {
   expect smooth_timed(samples, options) fails BadSample { index: 2, reason: :out_of_order }
   expect smooth_timed([], options).is_empty()
 }
+
+test "of several faults in counted options, the first is reported" {
+  var options = Options { window: 1, degree: -1, delay: :samples(5), max_step: 0.0, period: 0.0 }
+  expect refusal_of(options) == "the degree can't be negative"
+  options.degree = 2
+  expect refusal_of(options) == "the window must be larger than the degree"
+  options.window = 3
+  expect refusal_of(options) == "max_step must be a number greater than 0"
+  options.max_step = 1.0
+  expect refusal_of(options) == "the period must be a finite number greater than 0"
+  options.period = 360.0
+  expect refusal_of(options) == "the delay must be at least 0 and less than the window"
+}
+
+fn refusal_of(options: Options) -> Text {
+  _ = Smoother.new(options) catch error { return "{error}" }
+  "accepted"
+}
+
+test "of several faults in a sample, the first is reported" {
+  var smoother = Smoother.new(Options { window: 3, delay: :centered })
+  _ = smoother.push(5.0, 0.0)
+  (time, expected) =
+    each((F64.nan(), "the time isn't a finite number"), (4.0, "the value isn't a finite number"))
+  message = "{smoother.push(time, F64.nan()).size} estimates" catch reason { "{reason}" }
+  expect message == expected
+}
+
+test "with an infinite max_step, even a step too long for an F64 is no gap" {
+  var smoother =
+    Smoother.new(Options { window: 2, delay: :immediate, degree: 1, max_step: F64.infinity() })
+  _ = smoother.push(-1e308, 0.0)
+  [found] = smoother.push(1e308, 2e8) else panic("one estimate is due")
+  expect found.slope is some(slope) and slope.is_near(1e-300, 1e-314)
+  expect found.window_size == 2
+}

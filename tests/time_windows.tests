@@ -163,3 +163,33 @@ test "telling the time never changes an estimate, in either kind of window" (
 
   expect early + told.flush() == late + untold.flush()
 }
+
+test "of several faults in time options, the first is reported" {
+  var options = TimeOptions {
+    degree: -1,
+    back: -1.0,
+    ahead: -1.0,
+    least: 0,
+    max_step: 0.0,
+    period: 0.0,
+  }
+
+  expect refusal_of(options) == "the degree can't be negative"
+  options.degree = 1
+  expect refusal_of(options) == "back must be a finite number that's at least 0"
+  options.back = 1.0
+  expect refusal_of(options) == "ahead must be a finite number that's at least 0"
+  options.ahead = 1.0
+  expect refusal_of(options) == "least must be at least 1"
+  options.least = 1
+  expect refusal_of(options) == "max_step must be a number greater than 0"
+  options.max_step = 1.0
+  expect refusal_of(options) == "the period must be a finite number greater than 0"
+  options.period = 1.0
+  expect refusal_of(options) == "accepted"
+}
+
+fn refusal_of(options: TimeOptions) -> Text {
+  _ = Smoother.timed(options) catch error { return "{error}" }
+  "accepted"
+}

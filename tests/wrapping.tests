@@ -165,6 +165,58 @@ test "a huge period doesn't spoil the tiny curvature of readings that span most 
   expect_within(wrapping, plain, 1e-312)
 }
 
+const second_each_way = TimeOptions { back: 1.0, ahead: 1.0, degree: 1, period: 360.0 }
+
+test "samples that share a time and a fit each get their own estimate, across the wrap" {
+  var smoother = Smoother.timed(second_each_way)
+  for (time, reading) in [(0.0, 358.0), (0.0, 2.0), (1.0, 9.0), (1.0, 11.0)] {
+    expect smoother.push(time, reading).is_empty()
+  }
+
+  first = smoother.push(2.0, 25.0)
+  expect lines_of(first) == [(358.0, 360.0, some(10.0)), (2.0, 360.0, some(10.0))]
+  expect smoother.push(2.0, 27.0).is_empty()
+  rest = smoother.advance_to(5.0)
+  expect lines_of(rest) == [
+    (9.0, 372.0, some(13.0)),
+    (11.0, 372.0, some(13.0)),
+    (25.0, 386.0, some(16.0)),
+    (27.0, 386.0, some(16.0)),
+  ]
+
+  expect (first + rest).map(found => found.window_size) == [4, 4, 6, 6, 4, 4]
+  expect (first + rest).map(found => rounded(found.scatter))
+    == [5.0, 5.0, 6.0, 6.0, 2.0, 2.0].map(square => rounded(square.sqrt()))
+}
+
+test "a \"no data\" code is moved after a gap that a told time showed" {
+  var smoother = Smoother.timed(TimeOptions { ..second_each_way, max_step: 2.0 })
+  expect (smoother.push(0.0, 350.0) + smoother.push(1.0, 10.0)).is_empty()
+  expect smoother.advance_to(4.0).map(found => found.value.round_to(9)) == [350.0, 370.0]
+  after = smoother.push(4.0, 9.97e36) + smoother.push(5.0, 146.0) + smoother.push(6.0, 156.0)
+  expect lines_of(after + smoother.flush())
+    == [(9.97e36, 136.0, some(10.0)), (146.0, 146.0, some(10.0)), (156.0, 156.0, some(10.0))]
+}
+
+test "a dropout can reverse the slope, unless max_step makes it a gap" {
+  samples = [0.0, 1.0, 2.0, 6.0, 7.0].map(time => Sample { time, value: 50.0 * time })
+  options = Options { window: 3, delay: :immediate, degree: 1, period: 360.0 }
+  expect slopes.smooth(samples, options)[3..]
+    .all(found => { rounded(found.slope) == rounded(-190.0 / 7.0) })
+
+  expect lines_of(slopes.smooth(samples, Options { ..options, max_step: 2.0 })[3..])
+    == [(300.0, 300.0, none), (350.0, 350.0, some(50.0))]
+}
+
+test "a shared fit gives its rates, though turns of an enormous period overflow" {
+  samples = series([0.0, 4e307, 8e307, 2e307, 6e307, 0.0, 4e307])
+  options = TimeOptions { back: 10.0, ahead: 10.0, degree: 1, period: 1e308 }
+  estimates = slopes.smooth_timed(samples, options)
+  expect estimates.all(found => found.slope is some(slope) and slope.is_near(4e307, 1e295))
+  expect estimates[1..5].all(found => found.value.is_near(4e307 * found.time, 1e295))
+  expect estimates[5..].map(found => found.value) == [F64.infinity(), F64.infinity()]
+}
+
 test "a period must be finite and greater than 0" {
   period = each(0.0, -0.0, -360.0, F64.infinity(), -F64.infinity(), F64.nan())
   counted = Options { ..last_two, period }
