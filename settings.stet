@@ -1,0 +1,172 @@
+// Checks a user's options, and applies them to a window of samples.
+part of slopes
+
+// Options of either kind that have been checked.
+type Settings { reach: Reach, degree: Int, max_step: F64?, period: Period? } where degree >= 0
+
+fn Settings.new(options: Options) -> Settings fails OptionsError {
+  if options.degree < 0 { fail :negative_degree }
+  if options.window <= options.degree { fail :window_too_small }
+  if not is_usable_step(options.max_step) { fail :max_step_not_positive }
+  if not is_usable_period(options.period) { fail :invalid_period }
+
+  delay = match options.delay {
+    :immediate => 0
+    :centered => (options.window - 1) / 2
+    :samples(count) => count
+  }
+
+  if delay < 0 or delay >= options.window { fail :delay_outside_window }
+  count = Count { size: options.window, delay }
+  period = options.period.map(length => Period.new(length))
+  Settings { reach: :counted(count), degree: options.degree, max_step: options.max_step, period }
+}
+
+fn Settings.timed(options: TimeOptions) -> Settings fails TimeOptionsError {
+  if options.degree < 0 { fail :negative_degree }
+  if not (0.0 <= options.back < F64.infinity()) { fail :invalid_back }
+  if not (0.0 <= options.ahead < F64.infinity()) { fail :invalid_ahead }
+  if options.least is some(least) and least < 1 { fail :least_too_small }
+  if not is_usable_step(options.max_step) { fail :max_step_not_positive }
+  if not is_usable_period(options.period) { fail :invalid_period }
+
+  least_steps = if options.least is some(least) { least - 1 } else { options.degree }
+  span = Span { back: options.back, ahead: options.ahead, least_steps }
+  period = options.period.map(length => Period.new(length))
+  Settings { reach: :timed(span), degree: options.degree, max_step: options.max_step, period }
+}
+
+fn is_usable_step(max_step: F64?) -> Bool {
+  if max_step is some(step) { step > 0.0 } else { true }
+}
+
+fn is_usable_period(period: F64?) -> Bool {
+  if period is some(length) { 0.0 < length < F64.infinity() } else { true }
+}
+
+fn Settings.is_gap(self, from: F64, to: F64) -> Bool {
+  @max_step is some(longest) and to - from > longest
+}
+
+// The estimate for `window[at]`, from the whole window. `winding` is for its last sample.
+fn Settings.estimate(self, window: [Sample], at: Int, winding: Winding) -> Estimate {
+  require 0 <= at < window.size
+
+  claim is_fit(result, window, at, @degree, @period, winding)
+
+  if @period is some(period) {
+    period.estimate(window, at, @degree, winding)
+  } else {
+    fit.estimate(window, at, @degree)
+  }
+}
+
+// The estimates for `window[first..end]`, which all have the whole window, and so share one fit.
+fn Settings.estimates(
+  self,
+  window: [Sample],
+  first: Int,
+  end: Int,
+  winding: Winding,
+) -> List<Estimate> {
+  require 0 <= first < end <= window.size
+
+  claim result.size == end - first
+  claim every i, estimate in result {
+    is_fit(estimate, window, first + i, @degree, @period, winding)
+  }
+
+  if @period is some(period) {
+    shared = period.fit(window, @degree, winding)
+    List.filled_by(end - first, i => shared.estimate(window, first + i))
+  } else {
+    shared = Fit.new(window, @degree)
+    List.filled_by(end - first, i => shared.estimate(window, first + i))
+  }
+}
+
+// Drops the samples that are before the window of the oldest pending one, or else of any that may
+// come at `now`. No later window starts any earlier.
+fn Settings.trim(self, edit window: Window, pending: Size, now: F64) {
+  require pending <= window.size()
+  proved require if @reach is :counted(count) { pending <= count.size }
+
+  spec before = (old window).samples()
+
+  claim pending <= window.size() and (window.size() == 0) == before.is_empty()
+  claim @reach.keeps(window.samples(), before, earliest_time(before, pending, now))
+
+  window.trim(
+    @reach,
+    if pending > 0 { window.samples()[window.size() - pending].time } else { now },
+  )
+}
+
+// The rest of this file defines the words that claims use.
+
+spec fn Settings.follow(self, options: Options) -> Bool {
+  :counted(count) = @reach else return false
+  is_delay_right = match options.delay {
+    :immediate => count.delay == 0
+    :centered => count.size - 2 <= 2 * count.delay < count.size
+    :samples(delay) => count.delay == delay
+  }
+
+  is_delay_right
+    and count.size == options.window
+    and @degree == options.degree
+    and identical(@max_step, options.max_step)
+    and identical(@period, period_of(options.period))
+}
+
+spec fn Settings.follow_timed(self, options: TimeOptions) -> Bool {
+  @reach is :timed(span)
+    and identical(span.back, options.back)
+    and identical(span.ahead, options.ahead)
+    and span.least_steps + 1 == (options.least else options.degree + 1)
+    and @degree == options.degree
+    and identical(@max_step, options.max_step)
+    and identical(@period, period_of(options.period))
+}
+
+spec fn period_of(length: F64?) -> Period? {
+  if length is some(known) and 0.0 < known < F64.infinity() { Period.new(known) } else { none }
+}
+
+// Whether this is the fit for `run[at]`, through exactly the samples of `run` that its window
+// takes, with any turns counted from the start of `run`.
+spec fn Settings.gives(self, estimate: Estimate, run: [Sample], at: Int) -> Bool {
+  @gives_with(estimate, run, at, winding_of(run, @period))
+}
+
+spec fn Settings.gives_with(
+  self,
+  estimate: Estimate,
+  run: [Sample],
+  at: Int,
+  winding: Winding,
+) -> Bool {
+  start = run.size - estimate.window_size
+  0 <= start <= at < run.size
+    and @reach.starts_at(run, run[at].time, start)
+    and is_fit(estimate, run[start..], at - start, @degree, @period, winding)
+}
+
+spec fn is_fit(
+  estimate: Estimate,
+  window: [Sample],
+  at: Int,
+  degree: Int,
+  period: Period?,
+  winding: Winding,
+) -> Bool {
+  require 0 <= at < window.size, 0 <= degree <= Int.max_value()
+
+  window.size <= Size.max_items()
+    and (if period is none { identical(estimate, fit.estimate(window, at, degree)) })
+    and (if period is some(known) {
+      identical(estimate, known.estimate(window, at, degree, winding))
+    })
+    and estimate.is_for(window[at])
+    and estimate.describes(window)
+}

@@ -1,0 +1,136 @@
+// The steps that a Smoother's public calls are made of.
+part of slopes
+
+// Moves the window on by one sample, and returns the estimate that can't wait for any more.
+fn Smoother.add(edit self, sample: Sample) -> Estimate? {
+  proved require identical(sample.time, @now) and not @is_gap_before(@now)
+
+  claim identical(@settings, old @settings) and identical(@now, old @now)
+  claim identical(@run, old @run + [sample])
+  claim (result is none) == @settings.reach.can_wait(old @pending)
+  claim @pending == old @pending + if result is none { 1 } else { 0 }
+  claim if result is some(estimate) { @gives(estimate, -1) }
+
+  spec dropped = @run.size - @window.size()
+  spec earliest = earliest_time(@window.samples(), @pending, @now)
+
+  // A new sample can only add to the distinct times, so none that was dropped is needed again.
+  proof reach.longer_run_skips_too(@settings.reach, @run, dropped, earliest, sample)
+  if @settings.period is some(period) {
+    @winding = if @window.samples().last() is some(last) {
+      period.follow(@winding, last.value, sample.value)
+    } else {
+      period.start(sample.value)
+    }
+  }
+
+  @window.push(sample)
+  @run = proof_only(@run + [sample])
+  proof kept_are_enough(@settings, @window.samples(), @run, earliest)
+  can_wait = @settings.reach.can_wait(@pending)
+  if can_wait { @pending += 1 }
+  @settings.trim(edit @window, @pending, @now)
+  if can_wait { return none }
+  @settings.estimate(@window.samples(), @window.size() - 1 - @pending, @winding)
+}
+
+// Answers the oldest `count` of the pending samples, and moves the time on to `now`.
+fn Smoother.release(edit self, count: Int, now: F64) -> List<Estimate> {
+  require 0 <= count <= @pending
+  proved require @now <= now
+  proved require if @settings.reach is :timed(span) {
+    every sample in @waiting()[count..] { not (now - sample.time > span.ahead) }
+  }
+
+  claim identical(self, Smoother {
+    ..old self,
+    window: @window,
+    pending: old @pending - count,
+    now,
+  })
+
+  claim result.size == count and every i, estimate in result { (old self).gives(estimate, i) }
+
+  var estimates = List<Estimate>()
+  while estimates.size < count {
+    estimates.append(@answer_from_window(count - estimates.size))
+  }
+
+  proof kept_are_enough(
+    @settings,
+    @window.samples(),
+    @run,
+    earliest_time(@window.samples(), @pending, @now),
+  )
+  @now = now
+  @settings.trim(edit @window, @pending, @now)
+  estimates
+}
+
+// Answers the oldest pending sample, and those after it that have the same window, up to `most`.
+fn Smoother.answer_from_window(edit self, most: Int) -> List<Estimate> {
+  require 1 <= most <= @pending
+
+  claim 1 <= result.size <= most and every i, estimate in result { (old self).gives(estimate, i) }
+  claim identical(self, Smoother {
+    ..old self,
+    window: @window,
+    pending: old @pending - result.size,
+  })
+
+  proof kept_are_enough(
+    @settings,
+    @window.samples(),
+    @run,
+    earliest_time(@window.samples(), @pending, @now),
+  )
+  (samples, first) = (@window.samples(), @window.size() - @pending)
+  var end = first + 1
+  while end < first + most and @window.is_all_taken(@settings.reach, samples[end].time) {
+    invariant every i in first..end { @settings.reach.starts_at(samples, samples[i].time, 0) }
+
+    end += 1
+  }
+
+  estimates = @settings.estimates(samples, first, end, @winding)
+  @pending -= estimates.size
+  @settings.trim(edit @window, @pending, @now)
+  estimates
+}
+
+// The rest of this file defines the words that claims use.
+
+// The samples that have been accepted, and have no estimate yet.
+pub spec fn Smoother.waiting(self) -> [Sample] { @window.samples()[@window.size() - @pending..] }
+
+// The samples that these are the estimates of.
+pub spec fn answered(estimates: [Estimate]) -> [Sample] {
+  estimates.map(estimate => Sample { time: estimate.time, value: estimate.raw })
+}
+
+// Whether this is the estimate of `@waiting()[i]`, from all the samples since the last gap. The
+// sample that was answered last is at -1.
+spec fn Smoother.gives(self, estimate: Estimate, i: Int) -> Bool {
+  @settings.gives(estimate, @run, @run.size - @pending + i)
+}
+
+// Whether `@waiting()[i]` has to be answered, once no sample can come before `time`.
+spec fn Smoother.is_due(self, i: Int, time: F64) -> Bool {
+  if not (0 <= i < @pending) { return false }
+  @is_gap_before(time)
+    or (@settings.reach is :timed(span) and time - @waiting()[i].time > span.ahead)
+}
+
+spec fn Smoother.is_gap_before(self, time: F64) -> Bool {
+  @run.last() is some(last) and @settings.max_step is some(longest) and time - last.time > longest
+}
+
+// The earliest time that a sample without an estimate has, or may come to have.
+spec fn earliest_time(window: [Sample], pending: Int, now: F64) -> F64 {
+  if 0 < pending <= window.size { window[window.size - pending].time } else { now }
+}
+
+spec fn has_no_gap(samples: [Sample], max_step: F64?) -> Bool {
+  longest = max_step else return true
+  every i in 1..samples.size { not (samples[i].time - samples[i - 1].time > longest) }
+}
