@@ -7,8 +7,7 @@ type Settings { reach: Reach, degree: Int, max_step: F64?, period: Period? } whe
 fn Settings.new(options: Options) -> Settings fails OptionsError {
   if options.degree < 0 { fail :negative_degree }
   if options.window <= options.degree { fail :window_too_small }
-  if not is_usable_step(options.max_step) { fail :max_step_not_positive }
-  if not is_usable_period(options.period) { fail :invalid_period }
+  shared = Shared.new(options.max_step, options.period) catch fault { fail fault.counted }
 
   delay = match options.delay {
     :immediate => 0
@@ -17,9 +16,7 @@ fn Settings.new(options: Options) -> Settings fails OptionsError {
   }
 
   if delay < 0 or delay >= options.window { fail :delay_outside_window }
-  count = Count { size: options.window, delay }
-  period = options.period.map(length => Period.new(length))
-  Settings { reach: :counted(count), degree: options.degree, max_step: options.max_step, period }
+  shared.settings(:counted(Count { size: options.window, delay }), options.degree)
 }
 
 fn Settings.timed(options: TimeOptions) -> Settings fails TimeOptionsError {
@@ -27,21 +24,33 @@ fn Settings.timed(options: TimeOptions) -> Settings fails TimeOptionsError {
   if not (0.0 <= options.back < F64.infinity()) { fail :invalid_back }
   if not (0.0 <= options.ahead < F64.infinity()) { fail :invalid_ahead }
   if options.least is some(least) and least < 1 { fail :least_too_small }
-  if not is_usable_step(options.max_step) { fail :max_step_not_positive }
-  if not is_usable_period(options.period) { fail :invalid_period }
+  shared = Shared.new(options.max_step, options.period) catch fault { fail fault.timed }
 
   least_steps = if options.least is some(least) { least - 1 } else { options.degree }
   span = Span { back: options.back, ahead: options.ahead, least_steps }
-  period = options.period.map(length => Period.new(length))
-  Settings { reach: :timed(span), degree: options.degree, max_step: options.max_step, period }
+  shared.settings(:timed(span), options.degree)
 }
 
-fn is_usable_step(max_step: F64?) -> Bool {
-  if max_step is some(step) { step > 0.0 } else { true }
+// The `max_step` and the `period` of either kind of options, once they've been checked.
+type Shared { max_step: F64?, period: Period? }
+
+// What can be wrong with those two, and how each kind of options reports it.
+table SharedFault | counted: OptionsError  | timed: TimeOptionsError {
+  bad_max_step    | :max_step_not_positive | :max_step_not_positive
+  bad_period      | :invalid_period        | :invalid_period
 }
 
-fn is_usable_period(period: F64?) -> Bool {
-  if period is some(length) { 0.0 < length < F64.infinity() } else { true }
+fn Shared.new(max_step: F64?, period: F64?) -> Shared fails SharedFault {
+  if max_step is some(step) and not (step > 0.0) { fail :bad_max_step }
+  if period is some(length) and not (0.0 < length < F64.infinity()) { fail :bad_period }
+
+  Shared { max_step, period: period.map(length => Period.new(length)) }
+}
+
+fn Shared.settings(self, reach: Reach, degree: Int) -> Settings {
+  require degree >= 0
+
+  Settings { reach, degree, max_step: @max_step, period: @period }
 }
 
 fn Settings.is_gap(self, from: F64, to: F64) -> Bool {
