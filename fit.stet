@@ -32,7 +32,10 @@ pub data Estimate {
 }
 
 // Fits a polynomial to a window of finite samples in time order, and reads it at `window[at]`.
-pub fn estimate(window: [Sample], at: Int, degree: Int) -> Estimate {
+//
+// A Smoother doesn't call this, since its samples share their fits. It's proved to give the same
+// answers, so the claims here hold for those, and tests use this as the reference.
+pub fn estimate_alone(window: [Sample], at: Int, degree: Int) -> Estimate {
   require 0 <= at < window.size, degree >= 0
 
   claim result.is_for(window[at]) and result.describes(window)
@@ -77,7 +80,12 @@ pub type Fit {
   solution: Solution,
   time_exponent: Exponent,
   value_exponent: Exponent,
+  pub offset: Offset? = none,
 }
+
+// How readings that wrap were made smaller for their fit: each had `turns` periods subtracted, and
+// was divided by `unit`.
+pub data Offset { turns: F64, period: F64, unit: F64 }
 
 pub fn Fit.new(window: [Sample], degree: Int) -> Fit {
   require not window.is_empty(), degree >= 0
@@ -116,7 +124,7 @@ pub fn Fit.estimate(self, window: [Sample], at: Int) -> Estimate {
   rates = @rates(at)
   spare = window.size - @solution.terms
 
-  Estimate {
+  found = Estimate {
     time: window[at].time,
     raw: window[at].value,
     value: @solution.value(at).ldexp(@value_exponent),
@@ -131,7 +139,21 @@ pub fn Fit.estimate(self, window: [Sample], at: Int) -> Estimate {
     window_end: window[window.size - 1].time,
     window_size: window.size,
   }
+
+  if @offset is some(offset) { offset.undo(found) } else { found }
 }
+
+fn Offset.undo(self, found: Estimate) -> Estimate {
+  Estimate {
+    ..found,
+    value: @turns.mul_add(@period / @unit, found.value) * @unit,
+    slope: scale_back(found.slope, @unit),
+    curvature: scale_back(found.curvature, @unit),
+    scatter: found.scatter.map(scatter => scatter * @unit),
+  }
+}
+
+fn scale_back(rate: F64?, unit: F64) -> F64? { if_finite((try rate) * unit) }
 
 // The rates in the samples' own units, before any is withheld.
 fn Fit.rates(self, at: Int) -> Rates {
@@ -180,7 +202,7 @@ fn scale_down(take numbers: List<F64>) -> Scaled {
   Scaled { numbers, exponent }
 }
 
-pub fn if_finite(number: F64) -> F64? {
+fn if_finite(number: F64) -> F64? {
   if number.is_finite() { number } else { none }
 }
 

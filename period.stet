@@ -3,7 +3,7 @@
 // A reading is split into its phase and a number of whole periods, and only the phase is kept.
 // Whole turns are counted apart from it, and added to the smoothed value last. Adding them to the
 // readings instead would cost the fit more digits the longer that the stream ran.
-import ./fit { Estimate, Fit, Sample, distinct_times, if_finite, is_in_order }
+import ./fit { Estimate, Fit, Offset, Sample, distinct_times, is_in_order }
 
 pub type Period { length: F64 }
 
@@ -47,8 +47,15 @@ pub fn Period.follow(self, winding: Winding, from: F64, to: F64) -> Winding {
   Winding { turns: winding.turns + @turn(@phase(from), @phase(to)) }
 }
 
-// Does what `fit.estimate` does, with the readings moved. `latest` is for the window's last sample.
-pub fn Period.estimate(self, window: [Sample], at: Int, degree: Int, latest: Winding) -> Estimate {
+// Does what `fit.estimate_alone` does, with the readings moved, and like that is only for claims
+// and tests. `latest` is for the window's last sample.
+pub fn Period.estimate_alone(
+  self,
+  window: [Sample],
+  at: Int,
+  degree: Int,
+  latest: Winding,
+) -> Estimate {
   require 0 <= at < window.size, degree >= 0
 
   claim result.is_for(window[at]) and result.describes(window)
@@ -63,10 +70,8 @@ pub fn Period.estimate(self, window: [Sample], at: Int, degree: Int, latest: Win
   @fit(window, degree, latest).estimate(window, at)
 }
 
-// The fit through a window's moved readings, less `base` periods, in multiples of `unit`.
-pub type MovedFit { relative: Fit, period: Period, base: F64, unit: F64 }
-
-pub fn Period.fit(self, window: [Sample], degree: Int, latest: Winding) -> MovedFit {
+// The fit through a window's moved readings.
+pub fn Period.fit(self, window: [Sample], degree: Int, latest: Winding) -> Fit {
   require not window.is_empty(), degree >= 0
 
   claim result.size() == window.size
@@ -92,23 +97,9 @@ pub fn Period.fit(self, window: [Sample], degree: Int, latest: Winding) -> Moved
   }
 
   proof same_times_count_alike(window, moved)
-  MovedFit { relative: Fit.new(moved, degree), period: self, base, unit }
-}
-
-pub fn MovedFit.size(self) -> Size { @relative.size() }
-
-// Reads the fit at `window[at]`, where the window has the readings as they were given.
-pub fn MovedFit.estimate(self, window: [Sample], at: Int) -> Estimate {
-  require 0 <= at < window.size, window.size == @size()
-
-  found = @relative.estimate(window, at)
-  Estimate {
-    ..found,
-    value: @base.mul_add(@period.length / @unit, found.value) * @unit,
-    slope: scale_back(found.slope, @unit),
-    curvature: scale_back(found.curvature, @unit),
-    scatter: found.scatter.map(scatter => scatter * @unit),
-  }
+  var found = Fit.new(moved, degree)
+  found.offset = Offset { turns: base, period: @length, unit }
+  found
 }
 
 // Gives each sample its moved reading, less `base` periods. The sum is fused, so that it only
@@ -121,8 +112,6 @@ fn Period.move(self, window: [Sample], phases: [F64], turns: [F64], base: F64) -
     value: (turns[i] - base).mul_add(@length, phases[i]),
   })
 }
-
-fn scale_back(rate: F64?, unit: F64) -> F64? { if_finite((try rate) * unit) }
 
 proof fn same_times_count_alike(a: [Sample], b: [Sample]) {
   require a.size == b.size, every i, sample in a { identical(sample.time, b[i].time) }

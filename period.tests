@@ -7,7 +7,7 @@ fn Period.estimate_from(self, readings: [F64], at: Int, degree: Int) -> Estimate
   var winding = @start(readings[0])
   for i in 1..readings.size { winding = @follow(winding, readings[i - 1], readings[i]) }
   window = List.filled_by(readings.size, i => Sample { time: F64(i), value: readings[i] })
-  @estimate(window, at, degree, winding)
+  @estimate_alone(window, at, degree, winding)
 }
 
 // With too few times for its degree, a fit passes through each moved reading.
@@ -54,8 +54,8 @@ test "rates and scatter are the same however many turns have been made" {
     value,
   })
 
-  early = period.estimate(window, 1, 2, Winding {})
-  late = period.estimate(window, 1, 2, Winding { turns: 1e12 })
+  early = period.estimate_alone(window, 1, 2, Winding {})
+  late = period.estimate_alone(window, 1, 2, Winding { turns: 1e12 })
   expect late == Estimate { ..early, value: late.value }
   expect late.value.is_near(360e12 + early.value, 0.1)
 }

@@ -57,40 +57,20 @@ fn Settings.is_gap(self, from: F64, to: F64) -> Bool {
   @max_step is some(longest) and to - from > longest
 }
 
-// The estimate for `window[at]`, from the whole window. `winding` is for its last sample.
-fn Settings.estimate(self, window: [Sample], at: Int, winding: Winding) -> Estimate {
-  require 0 <= at < window.size
+// Every estimate is read from one of these fits, which is shared by the samples that one call
+// answers from the same window. `winding` is for the window's last sample.
+fn Settings.fit(self, window: [Sample], winding: Winding) -> Fit {
+  require not window.is_empty()
 
-  claim is_fit(result, window, at, @degree, @period, winding)
-
-  if @period is some(period) {
-    period.estimate(window, at, @degree, winding)
-  } else {
-    fit.estimate(window, at, @degree)
-  }
-}
-
-// The estimates for `window[first..end]`, which all have the whole window, and so share one fit.
-fn Settings.estimates(
-  self,
-  window: [Sample],
-  first: Int,
-  end: Int,
-  winding: Winding,
-) -> List<Estimate> {
-  require 0 <= first < end <= window.size
-
-  claim result.size == end - first
-  claim every i, estimate in result {
-    is_fit(estimate, window, first + i, @degree, @period, winding)
+  claim result.size() == window.size
+  claim every at in 0..window.size {
+    is_fit(result.estimate(window, at), window, at, @degree, @period, winding)
   }
 
   if @period is some(period) {
-    shared = period.fit(window, @degree, winding)
-    List.filled_by(end - first, i => shared.estimate(window, first + i))
+    period.fit(window, @degree, winding)
   } else {
-    shared = Fit.new(window, @degree)
-    List.filled_by(end - first, i => shared.estimate(window, first + i))
+    Fit.new(window, @degree)
   }
 }
 
@@ -161,6 +141,7 @@ spec fn Settings.gives_with(
     and is_fit(estimate, run[start..], at - start, @degree, @period, winding)
 }
 
+// Whether this is what `window[at]` gets from a fit of its own. So sharing a fit changes no answer.
 spec fn is_fit(
   estimate: Estimate,
   window: [Sample],
@@ -172,9 +153,9 @@ spec fn is_fit(
   require 0 <= at < window.size, 0 <= degree <= Int.max_value()
 
   window.size <= Size.max_items()
-    and (if period is none { identical(estimate, fit.estimate(window, at, degree)) })
+    and (if period is none { identical(estimate, fit.estimate_alone(window, at, degree)) })
     and (if period is some(known) {
-      identical(estimate, known.estimate(window, at, degree, winding))
+      identical(estimate, known.estimate_alone(window, at, degree, winding))
     })
     and estimate.is_for(window[at])
     and estimate.describes(window)

@@ -31,7 +31,8 @@ fn Smoother.add(edit self, sample: Sample) -> Estimate? {
   if can_wait { @pending += 1 }
   @settings.trim(edit @window, @pending, @now)
   if can_wait { return none }
-  @settings.estimate(@window.samples(), @window.size() - 1 - @pending, @winding)
+  samples = @window.samples()
+  @settings.fit(samples, @winding).estimate(samples, @window.size() - 1 - @pending)
 }
 
 // Answers the oldest `count` of the pending samples, and moves the time on to `now`.
@@ -92,7 +93,8 @@ fn Smoother.answer_from_window(edit self, most: Int) -> List<Estimate> {
     end += 1
   }
 
-  estimates = @settings.estimates(samples, first, end, @winding)
+  shared = @settings.fit(samples, @winding)
+  estimates = List.filled_by(end - first, i => shared.estimate(samples, first + i))
   @pending -= estimates.size
   @settings.trim(edit @window, @pending, @now)
   estimates

@@ -50,7 +50,7 @@ fn effect_of_steps(offsets: [Integer], readings: [Integer], at: Int, terms: Size
 }
 
 fn expect_exact_fit(window: [Sample], at: Int, degree: Size) {
-  found = fit.estimate(window, at, degree)
+  found = fit.estimate_alone(window, at, degree)
   terms = min(degree + 1, Set.of(window.map(sample => whole(sample.time).decimal())).size)
   offsets = window.map(sample => whole(sample.time).sub(whole(window[at].time)))
   readings = window.map(sample => whole(sample.value))
@@ -123,7 +123,7 @@ test "a polynomial is reproduced, up to rounding" (seed: u32) {
   tolerance = 1e-12 * largest_reading(window)
 
   for at, time in times {
-    found = fit.estimate(window, at, degree)
+    found = fit.estimate_alone(window, at, degree)
     expect found.value.is_near(window[at].value, tolerance)
     if degree >= 1 {
       expect found.slope is some(slope) and slope.is_near(evaluate(derivative, time), tolerance)

@@ -17,7 +17,7 @@ fn Model.answer(edit self, wait: Int) -> List<Estimate> {
   start = max(@run.size - @window, 0)
   var estimates = List<Estimate>()
   while @answered + wait < @run.size {
-    estimates.push(fit.estimate(@run[start..], @answered - start, @degree))
+    estimates.push(fit.estimate_alone(@run[start..], @answered - start, @degree))
     @answered += 1
   }
 

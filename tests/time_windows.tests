@@ -44,7 +44,7 @@ fn Model.answer_next(edit self) -> Estimate {
   window = @run.filter(sample => fitted.has(sample.time))
   at = @run[..@answered].count(sample => fitted.has(sample.time))
   @answered += 1
-  fit.estimate(window, at, @options.degree)
+  fit.estimate_alone(window, at, @options.degree)
 }
 
 fn Model.flush(edit self) -> List<Estimate> {
