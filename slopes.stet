@@ -147,14 +147,19 @@ pub fn Smoother.advance_to(edit self, time: F64) -> List<Estimate> fails SampleE
   if not time.is_finite() { fail :time_not_finite }
   if time < @now { return [] }
 
-  var estimates = List<Estimate>()
-  if @window.samples().last() is some(last) and @settings.is_gap(last.time, time) {
-    estimates = @declare_gap()
+  estimates = if @window.samples().last() is some(last) and @settings.is_gap(last.time, time) {
+    @end_run()
   } else if @settings.reach is :timed(span) {
-    return @release(span.count_due(@window.samples()[@window.size() - @pending..], time), time)
+    @answer_oldest(span.count_due(@window.samples()[@oldest_pending()..], time))
+  } else {
+    []
   }
 
+  proof kept_are_enough(self)
   @now = time
+
+  // Only a time window moves on without a sample.
+  if @settings.reach is :timed(_) { @settings.trim(edit @window, @pending, @now) }
   estimates
 }
 
@@ -165,7 +170,7 @@ pub fn Smoother.flush(edit self) -> List<Estimate> {
   claim every i, estimate in result { (old self).gives(estimate, i) }
   claim identical(self, Smoother { ..old self, window: @window, pending: 0 })
 
-  @release(@pending, @now)
+  @answer_oldest(@pending)
 }
 
 // Flushes, and then starts afresh, so that no fit has samples from both sides of this call. Use it
@@ -178,10 +183,7 @@ pub fn Smoother.declare_gap(edit self) -> List<Estimate> {
   // Nothing is remembered, so nothing can reach a later fit.
   claim identical(self, Smoother { settings: old @settings })
 
-  estimates = @flush()
-  @window = Window.new()
-  @winding = Winding {}
-  @run = proof_only([])
+  estimates = @end_run()
   @now = -F64.infinity()
   estimates
 }

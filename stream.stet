@@ -1,6 +1,22 @@
 // The steps that a Smoother's public calls are made of.
 part of slopes
 
+// Where the oldest pending sample is in the window. With none, that's just past its end.
+fn Smoother.oldest_pending(self) -> Size { @window.size() - @pending }
+
+// Answers all the pending samples, and forgets every sample. The time stays as it is.
+fn Smoother.end_run(edit self) -> List<Estimate> {
+  claim identical(answered(result), (old self).waiting())
+  claim every i, estimate in result { (old self).gives(estimate, i) }
+  claim identical(self, Smoother { settings: old @settings, now: old @now })
+
+  estimates = @flush()
+  @window = Window.new()
+  @winding = Winding {}
+  @run = proof_only([])
+  estimates
+}
+
 // Moves the window on by one sample, and returns the estimate that can't wait for any more.
 fn Smoother.add(edit self, sample: Sample) -> Estimate? {
   proved require identical(sample.time, @now) and not @is_gap_before(@now)
@@ -11,11 +27,7 @@ fn Smoother.add(edit self, sample: Sample) -> Estimate? {
   claim @pending == old @pending + if result is none { 1 } else { 0 }
   claim if result is some(estimate) { @gives(estimate, -1) }
 
-  spec dropped = @run.size - @window.size()
-  spec earliest = earliest_time(@window.samples(), @pending, @now)
-
-  // A new sample can only add to the distinct times, so none that was dropped is needed again.
-  proof reach.longer_run_skips_too(@settings.reach, @run, dropped, earliest, sample)
+  proof kept_and_next_are_enough(self, sample)
   if @settings.period is some(period) {
     @winding = if @window.samples().last() is some(last) {
       period.follow(@winding, last.value, sample.value)
@@ -26,30 +38,19 @@ fn Smoother.add(edit self, sample: Sample) -> Estimate? {
 
   @window.push(sample)
   @run = proof_only(@run + [sample])
-  proof kept_are_enough(@settings, @window.samples(), @run, earliest)
   can_wait = @settings.reach.can_wait(@pending)
   if can_wait { @pending += 1 }
   @settings.trim(edit @window, @pending, @now)
   if can_wait { return none }
   samples = @window.samples()
-  @settings.fit(samples, @winding).estimate(samples, @window.size() - 1 - @pending)
+  @settings.fit(samples, @winding).estimate(samples, @oldest_pending() - 1)
 }
 
-// Answers the oldest `count` of the pending samples, and moves the time on to `now`.
-fn Smoother.release(edit self, count: Int, now: F64) -> List<Estimate> {
+// Answers the oldest `count` of the pending samples.
+fn Smoother.answer_oldest(edit self, count: Int) -> List<Estimate> {
   require 0 <= count <= @pending
-  proved require @now <= now
-  proved require if @settings.reach is :timed(span) {
-    every sample in @waiting()[count..] { not (now - sample.time > span.ahead) }
-  }
 
-  claim identical(self, Smoother {
-    ..old self,
-    window: @window,
-    pending: old @pending - count,
-    now,
-  })
-
+  claim identical(self, Smoother { ..old self, window: @window, pending: old @pending - count })
   claim result.size == count and every i, estimate in result { (old self).gives(estimate, i) }
 
   var estimates = List<Estimate>()
@@ -57,14 +58,6 @@ fn Smoother.release(edit self, count: Int, now: F64) -> List<Estimate> {
     estimates.append(@answer_from_window(count - estimates.size))
   }
 
-  proof kept_are_enough(
-    @settings,
-    @window.samples(),
-    @run,
-    earliest_time(@window.samples(), @pending, @now),
-  )
-  @now = now
-  @settings.trim(edit @window, @pending, @now)
   estimates
 }
 
@@ -79,13 +72,8 @@ fn Smoother.answer_from_window(edit self, most: Int) -> List<Estimate> {
     pending: old @pending - result.size,
   })
 
-  proof kept_are_enough(
-    @settings,
-    @window.samples(),
-    @run,
-    earliest_time(@window.samples(), @pending, @now),
-  )
-  (samples, first) = (@window.samples(), @window.size() - @pending)
+  proof kept_are_enough(self)
+  (samples, first) = (@window.samples(), @oldest_pending())
   var end = first + 1
   while end < first + most and @window.is_all_taken(@settings.reach, samples[end].time) {
     invariant every i in first..end { @settings.reach.starts_at(samples, samples[i].time, 0) }

@@ -1,14 +1,61 @@
 // Why the samples that are kept give the same fits as all of those since the last gap.
 part of slopes
 
-proof fn kept_are_enough(settings: Settings, window: [Sample], run: [Sample], earliest: F64) {
+proof fn kept_are_enough(smoother: Smoother) {
+  spec window = smoother.window.samples()
+  spec earliest = earliest_time(window, smoother.pending, smoother.now)
+
+  claim smoother.settings.stands_for(window, smoother.run, earliest)
+
+  skipped_are_not_needed(smoother.settings, window, smoother.run, earliest)
+}
+
+// A new sample can only add to the distinct times, so none that was dropped is needed again.
+proof fn kept_and_next_are_enough(smoother: Smoother, next: Sample) {
+  spec (settings, window, run) = (smoother.settings, smoother.window.samples(), smoother.run[..])
+  spec earliest = earliest_time(window, smoother.pending, smoother.now)
+
+  claim settings.stands_for(window + [next], run + [next], earliest)
+
+  reach.longer_run_skips_too(settings.reach, run, run.size - window.size, earliest, next)
+  skipped_are_not_needed(settings, window + [next], run + [next], earliest)
+}
+
+// Whether `window`, which is the end of `run`, gives the same windows and the same estimates as all
+// of it does, from the time `earliest` on.
+spec fn Settings.stands_for(self, window: [Sample], run: [Sample], earliest: F64) -> Bool {
+  dropped = run.size - window.size
+  winding = winding_of(run, @period)
+  (every time: F64 {
+    every start in 0..=window.size {
+      if earliest <= time and @reach.starts_at(window, time, start) {
+        @reach.starts_at(run, time, dropped + start)
+      }
+    }
+  })
+    and every estimate: Estimate {
+      every at in 0..window.size {
+        if earliest <= window[at].time and @gives_with(estimate, window, at, winding) {
+          @gives(estimate, run, dropped + at)
+        }
+      }
+    }
+}
+
+proof fn skipped_are_not_needed(
+  settings: Settings,
+  window: [Sample],
+  run: [Sample],
+  earliest: F64,
+) {
   spec dropped = run.size - window.size
-  spec winding = winding_of(run, settings.period)
 
   require settings.reach.skips(run, earliest, run.size - window.size)
   require identical(window, run[run.size - window.size..])
 
-  claim every time: F64 {
+  claim settings.stands_for(window, run, earliest)
+
+  prove every time: F64 {
     every start in 0..=window.size {
       if earliest <= time and settings.reach.starts_at(window, time, start) {
         settings.reach.starts_at(run, time, dropped + start)
@@ -16,14 +63,6 @@ proof fn kept_are_enough(settings: Settings, window: [Sample], run: [Sample], ea
     }
   } by {
     reach.later_time_skips_too(settings.reach, run, dropped, earliest, time)
-  }
-
-  claim every estimate: Estimate {
-    every at in 0..window.size {
-      if earliest <= window[at].time and settings.gives_with(estimate, window, at, winding) {
-        settings.gives(estimate, run, dropped + at)
-      }
-    }
   }
 }
 
