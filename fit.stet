@@ -92,7 +92,7 @@ pub fn Fit.new(window: [Sample], degree: Int) -> Fit {
 
   claim result.degree == degree and result.size() == window.size
   claim if degree <= 4 and has_clear_times(window, degree + 1) {
-    result.solution.terms == degree + 1
+    result.solution.term_count == degree + 1
   }
 
   claim if degree <= 2 and has_clear_times(window, degree + 1) and is_ordinary(window) {
@@ -101,14 +101,14 @@ pub fn Fit.new(window: [Sample], degree: Int) -> Fit {
 
   times = scale_down(window.map(sample => sample.time))
   values = scale_down(window.map(sample => sample.value))
-  terms = min(degree, count_distinct_times(window) - 1) + 1
+  term_count = min(degree, count_distinct_times(window) - 1) + 1
   proof scaling_keeps_times_apart(window, times, degree + 1)
   proof scaling_tames_values(window, times, values)
   Fit {
     degree,
     time_exponent: times.exponent,
     value_exponent: values.exponent,
-    solution: least_squares.solve(times.numbers, values.numbers, terms),
+    solution: least_squares.solve(times.numbers, values.numbers, term_count),
   }
 }
 
@@ -120,9 +120,9 @@ pub fn Fit.estimate(self, window: [Sample], at: Int) -> Estimate {
   require 0 <= at < window.size, window.size == @size()
 
   // A fit of lower degree has the right value, but its derivatives would be wrong.
-  is_determined = @solution.terms > @degree
+  is_determined = @solution.term_count > @degree
   rates = @rates(at)
-  spare = window.size - @solution.terms
+  spare = window.size - @solution.term_count
 
   found = Estimate {
     time: window[at].time,

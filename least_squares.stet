@@ -20,7 +20,7 @@ pub type Solution {
   // The sum of the squares of all the points' distances from the polynomial.
   pub readonly squared_error: F64,
   // How many coefficients were fitted.
-  pub readonly terms: Size,
+  pub readonly term_count: Size,
 } where values.size == times.size and residual.values.size == times.size
 
 pub data Rates { slope: F64 = 0.0, curvature: F64 = 0.0 }
@@ -45,33 +45,33 @@ type BasisCurve {
   parts: List<F64>,
 }
 
-// Fits a polynomial with `terms` coefficients, or as many as the times determine if that's fewer.
-// The inputs should be of modest size, since they are squared.
-pub fn solve(take times: List<F64>, take values: List<F64>, terms: Int) -> Solution {
-  require values.size == times.size, not times.is_empty(), terms >= 1
+// Fits a polynomial with `term_count` coefficients, or as many as the times determine if that's
+// fewer. The inputs should be of modest size, since they are squared.
+pub fn solve(take times: List<F64>, take values: List<F64>, term_count: Int) -> Solution {
+  require values.size == times.size, not times.is_empty(), term_count >= 1
 
-  claim 1 <= result.terms <= terms and result.size() == old times.size
+  claim 1 <= result.term_count <= term_count and result.size() == old times.size
 
   // Underflow can't cost a term, up to a quartic, if enough of the times stand apart.
-  claim if are_modest(old times) and terms <= min(5, times_apart(old times, least_step)) {
-    result.terms == terms
+  claim if are_modest(old times) and term_count <= min(5, times_apart(old times, least_step)) {
+    result.term_count == term_count
   }
 
   // Nor can the rates of a line or a parabola overflow, or be a NaN.
-  spec is_tame = terms <= min(3, times_apart(old times, least_step))
+  spec is_tame = term_count <= min(3, times_apart(old times, least_step))
     and are_modest(old times)
     and old times.size <= 10_000
     and are_within(old values, 2.01)
 
   claim if is_tame { result.has_tame_rates() }
 
-  basis = make_basis(times, terms)
+  basis = make_basis(times, term_count)
   var residual = Curve { values: copy values }
   rough = residual.subtract_rough_fit(times, basis)
   proof if is_tame { parts_are_bounded(residual, basis) }
   fine = newton_terms(basis, residual.subtract_parts_along(basis))
   squared_error = residual.dot(residual)
-  Solution { times, values, residual, rough, fine, squared_error, terms: basis.size }
+  Solution { times, values, residual, rough, fine, squared_error, term_count: basis.size }
 }
 
 // How many points were fitted.
@@ -131,28 +131,29 @@ fn rates_of(terms: [Term], time: F64) -> Rates {
   sum
 }
 
-// Makes `terms` orthogonal polynomials of rising degree, or as many as the times determine.
-fn make_basis(times: [F64], terms: Int) -> List<BasisCurve> {
-  require not times.is_empty(), terms >= 1
+// Makes `term_count` orthogonal polynomials of rising degree, or as many as the times determine.
+fn make_basis(times: [F64], term_count: Int) -> List<BasisCurve> {
+  require not times.is_empty(), term_count >= 1
 
-  spec is_tame =
-    terms <= min(3, times_apart(times, least_step)) and are_modest(times) and times.size <= 10_000
+  spec is_tame = term_count <= min(3, times_apart(times, least_step))
+    and are_modest(times)
+    and times.size <= 10_000
 
-  claim 1 <= result.size <= terms and fits(result, times.size)
-  claim if are_modest(times) and terms <= min(5, times_apart(times, least_step)) {
-    result.size == terms
+  claim 1 <= result.size <= term_count and fits(result, times.size)
+  claim if are_modest(times) and term_count <= min(5, times_apart(times, least_step)) {
+    result.size == term_count
   }
 
   claim if is_tame { is_bounded(result, times.size) }
 
   var newton = Curve { values: List.filled(times.size, 1.0) }
   var basis = List<BasisCurve>()
-  basis.reserve(min(terms, times.size))
-  for term in 0..terms {
-    invariant basis.size == term and newton.values.size == times.size
+  basis.reserve(min(term_count, times.size))
+  for degree in 0..term_count {
+    invariant basis.size == degree and newton.values.size == times.size
     invariant if is_tame { is_sound(basis, newton) }  // This is why no length is near zero.
-    invariant if are_modest(times) and terms <= min(5, times_apart(times, least_step)) {
-      has_survivors(times, newton.values, max(term - 1, 0))
+    invariant if are_modest(times) and term_count <= min(5, times_apart(times, least_step)) {
+      has_survivors(times, newton.values, max(degree - 1, 0))
     }
 
     spec previous = newton
@@ -240,12 +241,12 @@ fn Curve.subtract_rough_fit(edit self, times: [F64], basis: [BasisCurve]) -> Lis
   var newton = Curve { values: List.filled(times.size, 1.0) }, last_factor: Factor? = none
   var terms = List<Term>()
   proof constant_has_survivors(times, newton.values, times.size)
-  for term in 0..basis.size {
+  for degree in 0..basis.size {
     invariant @values.size == times.size and newton.values.size == times.size
-    invariant if is_tame { has_survivors(times, newton.values, term) }
-    invariant if is_tame { newton.is_newton() and @is_rough(term) }
+    invariant if is_tame { has_survivors(times, newton.values, degree) }
+    invariant if is_tame { newton.is_newton() and @is_rough(degree) }
     invariant if is_tame {
-      are_tame(terms) and terms.size == max(term - 1, 0) and is_tame_factor(last_factor, term)
+      are_tame(terms) and terms.size == max(degree - 1, 0) and is_tame_factor(last_factor, degree)
     }
 
     best = basis.min_by(member => {
@@ -257,13 +258,13 @@ fn Curve.subtract_rough_fit(edit self, times: [F64], basis: [BasisCurve]) -> Lis
     // Underflow can leave no anchor that's of use. A huge multiple would add more rounding than it
     // saved, and Gram-Schmidt finds the same fit from whatever is left.
     if not (multiple.abs() <= 64.0 * largest) { break }
-    prove if is_tame { @minus(multiple, newton).is_rough(term + 1) } by {
-      rough_fit_stays_bounded(self, multiple, newton, term)
+    prove if is_tame { @minus(multiple, newton).is_rough(degree + 1) } by {
+      rough_fit_stays_bounded(self, multiple, newton, degree)
     }
 
     @subtract(multiple, newton)
     if last_factor is some(factor) { terms.push(Term { factor, multiple }) }
-    if term + 1 == basis.size { break }
+    if degree + 1 == basis.size { break }
     last_factor = newton.raise_degree(times, best.anchor) else break
   }
 

@@ -1,7 +1,7 @@
 // The fit is linear in the values, so fitting a lone 1 among zeros gives that point's weight.
-fn response(size: Size, point: Int, terms: Int) -> Solution {
+fn response(size: Size, point: Int, term_count: Int) -> Solution {
   times = List.filled_by(size, i => F64(i))
-  solve(times, List.filled_by(size, i => if i == point { 1.0 } else { 0.0 }), terms)
+  solve(times, List.filled_by(size, i => if i == point { 1.0 } else { 0.0 }), term_count)
 }
 
 test "even spacing gives Savitzky and Golay's weights for a quadratic through five points" {
@@ -38,11 +38,11 @@ test "a constant has no slope at all, however large it is" {
   solution = solve([0.1, 0.3, 0.7, 0.8], List.filled(4, 1e15 / 3.0), 3)
   expect solution.value(1) == 1e15 / 3.0
     and solution.rates(1) == Rates { slope: 0.0, curvature: 0.0 }
-  expect solution.squared_error == 0.0 and solution.terms == 3
+  expect solution.squared_error == 0.0 and solution.term_count == 3
 }
 
 test "no more terms are fitted than there are distinct times" {
   solution = solve([1.0, 1.0, 2.0, 2.0], [1.0, 3.0, 10.0, 12.0], 4)
-  expect solution.terms == 2
+  expect solution.term_count == 2
   expect solution.value(0) == 2.0 and solution.squared_error == 4.0
 }

@@ -37,13 +37,13 @@ const most_first_turns = 1e12
 
 // Starts counting from a reading. It's taken as it is, or if that's too far out, as if it
 // followed 0.
-pub fn Period.start(self, reading: F64) -> Winding {
-  if reading.abs() > most_first_turns * @length { return @follow(Winding {}, 0.0, reading) }
+pub fn Period.first_winding(self, reading: F64) -> Winding {
+  if reading.abs() > most_first_turns * @length { return @next_winding(Winding {}, 0.0, reading) }
   Winding { turns: (reading / @length - @phase(reading) / @length).round() }
 }
 
 // Counts on from one reading to the next.
-pub fn Period.follow(self, winding: Winding, from: F64, to: F64) -> Winding {
+pub fn Period.next_winding(self, winding: Winding, from: F64, to: F64) -> Winding {
   Winding { turns: winding.turns + @turn(@phase(from), @phase(to)) }
 }
 
@@ -127,10 +127,10 @@ proof fn same_times_count_alike(a: [Sample], b: [Sample]) {
 pub spec fn winding_of(run: [Sample], period: Period?) -> Winding {
   known = period else return Winding {}
   if run.is_empty() { return Winding {} }
-  if run.size == 1 { return known.start(run[0].value) }
+  if run.size == 1 { return known.first_winding(run[0].value) }
 
   earlier = run[..run.size - 1]
-  known.follow(
+  known.next_winding(
     winding_of(earlier, period),
     earlier[earlier.size - 1].value,
     run[run.size - 1].value,

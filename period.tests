@@ -4,8 +4,11 @@ import ./tests/textbook { ratio, whole }
 
 // Fits all of these readings, which are a second apart, for the one at `at`.
 fn Period.estimate_from(self, readings: [F64], at: Int, degree: Int) -> Estimate {
-  var winding = @start(readings[0])
-  for i in 1..readings.size { winding = @follow(winding, readings[i - 1], readings[i]) }
+  var winding = @first_winding(readings[0])
+  for i in 1..readings.size {
+    winding = @next_winding(winding, readings[i - 1], readings[i])
+  }
+
   window = List.filled_by(readings.size, i => Sample { time: F64(i), value: readings[i] })
   @estimate_alone(window, at, degree, winding)
 }

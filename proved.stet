@@ -1,17 +1,19 @@
 // Laws about several calls. This file is only here for its proofs, and users can't import it.
 import ./slopes { Estimate, Options, Sample, Smoother, TimeOptions, answered, have_same_windows }
 
-pub type Window = counted(Options) | timed(TimeOptions)
+// The options for either kind of window.
+pub type AnyOptions = counted(Options) | timed(TimeOptions)
+
 pub type Call = push(Sample) | advance_to(F64) | flush | declare_gap
 
-fn Window.smoother(self) -> Smoother {
+fn AnyOptions.smoother(self) -> Smoother {
   match self {
     :counted(options) => Smoother.new(options)
     :timed(options) => Smoother.timed(options)
   }
 }
 
-spec fn Window.is_usable(self) -> Bool {
+spec fn AnyOptions.is_usable(self) -> Bool {
   match self {
     :counted(options) => options.are_usable()
     :timed(options) => options.are_usable()
@@ -20,11 +22,11 @@ spec fn Window.is_usable(self) -> Bool {
 
 // After any calls and a flush, each accepted sample has exactly one estimate, in order, with its
 // own time and reading.
-pub fn accept_then_flush(window: Window, calls: [Call]) -> (List<Sample>, List<Estimate>) {
-  claim succeeds == window.is_usable()
+pub fn accept_then_flush(options: AnyOptions, calls: [Call]) -> (List<Sample>, List<Estimate>) {
+  claim succeeds == options.is_usable()
   claim if succeeds { identical(result.0[..], answered(result.1)) }
 
-  var smoother = window.smoother(), accepted = List<Sample>(), estimates = List<Estimate>()
+  var smoother = options.smoother(), accepted = List<Sample>(), estimates = List<Estimate>()
   for call in calls {
     invariant identical(answered(estimates) + smoother.waiting(), accepted[..])
 
@@ -45,11 +47,11 @@ pub fn accept_then_flush(window: Window, calls: [Call]) -> (List<Sample>, List<E
 
 // Two smoothers get the same calls, except that only one is told the time. They give the same
 // estimates. Neither gets a sample that's bad or that breaks the promise.
-pub fn told_and_untold(window: Window, calls: [Call]) -> (List<Estimate>, List<Estimate>) {
-  claim succeeds == window.is_usable()
+pub fn told_and_untold(options: AnyOptions, calls: [Call]) -> (List<Estimate>, List<Estimate>) {
+  claim succeeds == options.is_usable()
   claim if succeeds { identical(result.0, result.1) }
 
-  var told = window.smoother(), untold = copy told
+  var told = options.smoother(), untold = copy told
   var of_told = List<Estimate>(), of_untold = List<Estimate>()
   spec var early = List<Estimate>()
   for call in calls {
@@ -92,13 +94,13 @@ pub fn told_and_untold(window: Window, calls: [Call]) -> (List<Estimate>, List<E
 
 // Two smoothers get the same calls, and only one has the period. Each call is refused by both, or
 // else gets from both the estimates of the same samples, from the same windows.
-pub fn with_and_without_period(window: Window, calls: [Call]) -> List<(Answer, Answer)> {
-  claim succeeds == window.is_usable()
+pub fn with_and_without_period(options: AnyOptions, calls: [Call]) -> List<(Answer, Answer)> {
+  claim succeeds == options.is_usable()
   claim if succeeds {
     result.size == calls.size and every answers in result { are_alike(answers.0, answers.1) }
   }
 
-  var wrapping = window.smoother(), plain = window.without_period().smoother()
+  var wrapping = options.smoother(), plain = options.without_period().smoother()
   var answers = List<(Answer, Answer)>()
   for call in calls {
     invariant wrapping.keeps_pace_with(plain)  // This is why the next call gets the same windows.
@@ -117,7 +119,7 @@ spec fn are_alike(a: Answer, b: Answer) -> Bool {
   b is some(second) and have_same_windows(first, second)
 }
 
-fn Window.without_period(self) -> Window {
+fn AnyOptions.without_period(self) -> AnyOptions {
   match self {
     :counted(options) => :counted(Options { ..options, period: none })
     :timed(options) => :timed(TimeOptions { ..options, period: none })

@@ -6,7 +6,7 @@ fn smooth_with(samples: [Sample], settings: Settings) -> List<Estimate> fails Ba
   claim if fails BadSample { index, reason } { is_first_bad(samples, index, reason) }
   claim if succeeds { identical(answered(result), samples) }
   claim if succeeds {
-    every i, estimate in result { settings.call_for(estimate, samples, i) }
+    every i, estimate in result { settings.gives_in_series(estimate, samples, i) }
   }
 
   var smoother = Smoother { settings }, estimates = List<Estimate>()
@@ -14,11 +14,13 @@ fn smooth_with(samples: [Sample], settings: Settings) -> List<Estimate> fails Ba
     invariant identical(smoother.now, latest_time(samples[..index]))
     invariant identical(answered(estimates) + smoother.waiting(), samples[..index])
     invariant smoother.has_read(samples, index)
-    invariant every i, estimate in estimates { settings.call_for(estimate, samples, i) }
+    invariant every i, estimate in estimates { settings.gives_in_series(estimate, samples, i) }
 
     spec before = smoother
     due = smoother.push(sample.time, sample.value) catch reason { fail BadSample { index, reason } }
-    prove every i, estimate in due { settings.call_for(estimate, samples, estimates.size + i) } by {
+    prove every i, estimate in due {
+      settings.gives_in_series(estimate, samples, estimates.size + i)
+    } by {
       if before.is_due(i, sample.time) {
         answered_when_past(before, samples, index, estimate, i)
       } else {
@@ -57,8 +59,9 @@ spec fn is_good_series(samples: [Sample]) -> Bool {
 
 spec fn latest_time(samples: [Sample]) -> F64 { samples.last()?.time else -F64.infinity() }
 
-// Whether this is the estimate that these settings call for at `samples[i]`.
-spec fn Settings.call_for(self, estimate: Estimate, samples: [Sample], i: Int) -> Bool {
+// Whether this is the estimate for `samples[i]`, in either kind of window: what a stream gives once
+// it has had the samples from the last gap to the end of that window.
+spec fn Settings.gives_in_series(self, estimate: Estimate, samples: [Sample], i: Int) -> Bool {
   require 0 <= i < samples.size
 
   start = run_start(samples, @max_step, i)
@@ -82,8 +85,9 @@ spec fn Settings.is_past(self, samples: [Sample], i: Int, later: Int) -> Bool {
   is_boundary(samples, @max_step, later) or @reach.is_beyond(samples, i, later)
 }
 
-// Whether this is the estimate that these options call for at `samples[i]`.
-spec fn Options.calls_for(self, estimate: Estimate, samples: [Sample], i: Int) -> Bool {
+// The same for a counted window, whose ends can be worked out straight from the user's options. It
+// doesn't use Settings or Reach, so that `smooth`'s claim would catch a slip in those.
+spec fn Options.is_counted_fit(self, estimate: Estimate, samples: [Sample], i: Int) -> Bool {
   require @are_usable(), 0 <= i < samples.size <= 1 << 48
 
   (start, end) = @window_for(samples, i)

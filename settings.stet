@@ -93,7 +93,8 @@ fn Settings.trim(self, edit window: Window, pending: Size, now: F64) {
 
 // The rest of this file defines the words that claims use.
 
-spec fn Settings.follow(self, options: Options) -> Bool {
+// Whether these settings say just what the options do.
+spec fn Settings.are_from_counted(self, options: Options) -> Bool {
   :counted(count) = @reach else return false
   is_delay_right = match options.delay {
     :immediate => count.delay == 0
@@ -108,7 +109,7 @@ spec fn Settings.follow(self, options: Options) -> Bool {
     and identical(@period, period_of(options.period))
 }
 
-spec fn Settings.follow_timed(self, options: TimeOptions) -> Bool {
+spec fn Settings.are_from_timed(self, options: TimeOptions) -> Bool {
   @reach is :timed(span)
     and identical(span.back, options.back)
     and identical(span.ahead, options.ahead)

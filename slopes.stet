@@ -58,7 +58,7 @@ pub fn Smoother.new(options: Options) -> Smoother fails OptionsError {
   claim succeeds == options.are_usable()
   claim if fails OptionsError(error) { options.has_fault(error) }
   claim if succeeds { identical(result, Smoother { settings: result.settings }) }
-  claim if succeeds { result.settings.follow(options) }
+  claim if succeeds { result.settings.are_from_counted(options) }
 
   Smoother { settings: Settings.new(options) }
 }
@@ -68,7 +68,7 @@ pub fn Smoother.timed(options: TimeOptions) -> Smoother fails TimeOptionsError {
   claim succeeds == options.are_usable()
   claim if fails TimeOptionsError(error) { options.has_fault(error) }
   claim if succeeds { identical(result, Smoother { settings: result.settings }) }
-  claim if succeeds { result.settings.follow_timed(options) }
+  claim if succeeds { result.settings.are_from_timed(options) }
 
   Smoother { settings: Settings.timed(options) }
 }
@@ -199,7 +199,7 @@ pub fn smooth(samples: [Sample], options: Options) -> List<Estimate>
 
   // Each estimate is the fit of the chosen degree, through the window that the options call for.
   claim if succeeds {
-    every i, estimate in result { options.calls_for(estimate, samples, i) }
+    every i, estimate in result { options.is_counted_fit(estimate, samples, i) }
   }
 
   // Whatever those windows are, none is too large, and each lies on one side of every gap.
@@ -216,7 +216,7 @@ pub fn smooth(samples: [Sample], options: Options) -> List<Estimate>
 
   settings = Settings.new(options)
   estimates = smooth_with(samples, settings)
-  prove every i, estimate in estimates { options.calls_for(estimate, samples, i) } by {
+  prove every i, estimate in estimates { options.is_counted_fit(estimate, samples, i) } by {
     counted_windows_agree(settings, options, estimate, samples, i)
   }
 
@@ -232,9 +232,11 @@ pub fn smooth_timed(samples: [Sample], options: TimeOptions) -> List<Estimate>
   claim if succeeds { identical(answered(result), samples) }
 
   // Each estimate is the fit of the chosen degree, through the window that the options call for.
-  claim if succeeds { Settings.timed(options).follow_timed(options) }
+  claim if succeeds { Settings.timed(options).are_from_timed(options) }
   claim if succeeds {
-    every i, estimate in result { Settings.timed(options).call_for(estimate, samples, i) }
+    every i, estimate in result {
+      Settings.timed(options).gives_in_series(estimate, samples, i)
+    }
   }
 
   // Whatever those windows are, none looks too far ahead, and each lies on one side of every gap.

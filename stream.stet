@@ -30,9 +30,9 @@ fn Smoother.add(edit self, sample: Sample) -> Estimate? {
   proof kept_and_next_are_enough(self, sample)
   if @settings.period is some(period) {
     @winding = if @window.samples().last() is some(last) {
-      period.follow(@winding, last.value, sample.value)
+      period.next_winding(@winding, last.value, sample.value)
     } else {
-      period.start(sample.value)
+      period.first_winding(sample.value)
     }
   }
 

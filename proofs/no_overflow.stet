@@ -88,8 +88,8 @@ spec fn adds_a_root(before: [F64], after: [F64], point: Int) -> Bool {
 }
 
 // What's known of the values once so many terms of the rough fit have been subtracted.
-spec fn Curve.is_rough(self, terms: Int) -> Bool {
-  match terms {
+spec fn Curve.is_rough(self, term_count: Int) -> Bool {
+  match term_count {
     0 => @is_within(3.0)
     1 => @is_within(150.0)
     2 => @is_within(300.0)
@@ -268,11 +268,11 @@ proof fn parts_are_bounded(readings: Curve, basis: [BasisCurve]) {
   }
 }
 
-proof fn rough_fit_stays_bounded(rest: Curve, multiple: F64, newton: Curve, term: Int) {
-  require 0 <= term < 3, rest.values.size == newton.values.size
-  require rest.is_rough(term), newton.is_newton(), multiple.abs() <= 130.0
+proof fn rough_fit_stays_bounded(rest: Curve, multiple: F64, newton: Curve, degree: Int) {
+  require 0 <= degree < 3, rest.values.size == newton.values.size
+  require rest.is_rough(degree), newton.is_newton(), multiple.abs() <= 130.0
 
-  claim rest.minus(multiple, newton).is_rough(term + 1) by { cases term }
+  claim rest.minus(multiple, newton).is_rough(degree + 1) by { cases degree }
 }
 
 proof fn subtracting_constant(curve: Curve, constant: BasisCurve, values: F64) {

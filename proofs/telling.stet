@@ -55,7 +55,12 @@ proof fn same_are_due(told: Smoother, untold: Smoother, early: [Estimate], time:
 }
 
 // What `push` claims, of a sample that it accepts.
-internal spec fn Smoother.follows(self, before: Smoother, sample: Sample, due: [Estimate]) -> Bool {
+internal spec fn Smoother.is_after_push(
+  self,
+  before: Smoother,
+  sample: Sample,
+  due: [Estimate],
+) -> Bool {
   is_joined = not before.is_gap_before(sample.time)
   identical(@settings, before.settings)
     and before.now <= sample.time
@@ -84,8 +89,8 @@ internal proof fn pushing_catches_up(
   untold_due: [Estimate],
 ) {
   require told.is_ahead_of(untold, early)
-  require told_after.follows(told, sample, told_due),
-    untold_after.follows(untold, sample, untold_due)
+  require told_after.is_after_push(told, sample, told_due),
+    untold_after.is_after_push(untold, sample, untold_due)
 
   claim identical(early + told_due, untold_due) and told_after.is_ahead_of(untold_after, [])
 

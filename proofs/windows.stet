@@ -87,7 +87,7 @@ proof fn answered_when_past(
 
   spec at = count - smoother.pending + i
 
-  claim smoother.settings.call_for(estimate, samples, at)
+  claim smoother.settings.gives_in_series(estimate, samples, at)
 
   settings = smoother.settings
   prove identical(smoother.waiting()[i], samples[at])
@@ -104,7 +104,7 @@ proof fn answered_at_once(smoother: Smoother, samples: [Sample], count: Int, est
 
   spec at = count - smoother.pending - 1
 
-  claim at >= 0 and smoother.settings.call_for(estimate, samples, at)
+  claim at >= 0 and smoother.settings.gives_in_series(estimate, samples, at)
 }
 
 spec fn Settings.bound(self, estimate: Estimate, samples: [Sample]) -> Bool {
@@ -117,7 +117,9 @@ spec fn Settings.bound(self, estimate: Estimate, samples: [Sample]) -> Bool {
 }
 
 proof fn windows_are_bounded(settings: Settings, estimate: Estimate, samples: [Sample], i: Int) {
-  require 0 <= i < samples.size, is_good_series(samples), settings.call_for(estimate, samples, i)
+  require 0 <= i < samples.size,
+    is_good_series(samples),
+    settings.gives_in_series(estimate, samples, i)
 
   claim settings.bound(estimate, samples)
 
@@ -141,10 +143,10 @@ proof fn counted_windows_agree(
   samples: [Sample],
   i: Int,
 ) {
-  require options.are_usable(), settings.follow(options)
-  require 0 <= i < samples.size <= 1 << 48, settings.call_for(estimate, samples, i)
+  require options.are_usable(), settings.are_from_counted(options)
+  require 0 <= i < samples.size <= 1 << 48, settings.gives_in_series(estimate, samples, i)
 
-  claim options.calls_for(estimate, samples, i)
+  claim options.is_counted_fit(estimate, samples, i)
 }
 
 // Rounding can't bring a later time nearer.

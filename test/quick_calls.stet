@@ -8,9 +8,9 @@ const many = 200_000
 const limit = 4s
 
 // In each of these, `many` samples can wait.
-type Window = counted | timed | with_large_least | with_large_back
+type Setup = counted | timed | with_large_least | with_large_back
 
-fn Window.smoother(self, period: F64?) -> Smoother {
+fn Setup.smoother(self, period: F64?) -> Smoother {
   max_step = 100.0
   options = TimeOptions { back: 0.25, ahead: 0.25, max_step, period }
   match self {
@@ -79,16 +79,16 @@ fn release_each_way(name: Str, smoother: Smoother, is_counted: Bool) {
 }
 
 fn main() {
-  for window in Window.all {
+  for setup in Setup.all {
     for period in [none, some(360.0)] {
       for clocking in Clocking.all {
-        name = "{window}, period {period else 0.0}, {clocking}"
+        name = "{setup}, period {period else 0.0}, {clocking}"
 
         // The smaller windows come first, so that a stall is reported soon.
         for count in [3, many / 20, many] {
-          var smoother = window.smoother(period)
+          var smoother = setup.smoother(period)
           for i in 0..count { _ = smoother.push(clocking.time(0.0, i), F64(100 * i % 360)) }
-          release_each_way(name, smoother, window is :counted)
+          release_each_way(name, smoother, setup is :counted)
           _ = smoother.flush()
           if count != many / 20 { go_on_from(name, smoother) }
         }

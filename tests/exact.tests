@@ -36,13 +36,19 @@ fn effect_of_readings(filter: Filter, moves: [F64], k: Size) -> F64 {
 }
 
 // How far the kth coefficient moves, in all, as each step in time is stretched by one part.
-fn effect_of_steps(offsets: [Integer], readings: [Integer], at: Int, terms: Size, k: Size) -> F64 {
+fn effect_of_steps(
+  offsets: [Integer],
+  readings: [Integer],
+  at: Int,
+  term_count: Size,
+  k: Size,
+) -> F64 {
   fine = offsets.map(offset => offset.mul_int(parts))
   coefficients = List.filled_by(offsets.size, stretched => {
     // No step comes before the first sample, so the first coefficient is the unmoved one.
     extra = offsets[stretched].sub(offsets[max(stretched - 1, 0)])
     moved = List.filled_by(fine.size, i => if i < stretched { fine[i] } else { fine[i].add(extra) })
-    filter = exact_filter(powers_of(moved.map(time => time.sub(moved[at])), terms))
+    filter = exact_filter(powers_of(moved.map(time => time.sub(moved[at])), term_count))
     ratio(dot(filter.weights[k], readings).mul(Integer.from_int(parts).pow(k)), filter.denominator)
   })
 
@@ -51,10 +57,10 @@ fn effect_of_steps(offsets: [Integer], readings: [Integer], at: Int, terms: Size
 
 fn expect_exact_fit(window: [Sample], at: Int, degree: Size) {
   found = fit.estimate_alone(window, at, degree)
-  terms = min(degree + 1, Set.of(window.map(sample => whole(sample.time).decimal())).size)
+  term_count = min(degree + 1, Set.of(window.map(sample => whole(sample.time).decimal())).size)
   offsets = window.map(sample => whole(sample.time).sub(whole(window[at].time)))
   readings = window.map(sample => whole(sample.value))
-  powers = powers_of(offsets, terms)
+  powers = powers_of(offsets, term_count)
   filter = exact_filter(powers)
   Filter { weights, denominator } = filter
   coefficients = weights.map(row => dot(row, readings))
@@ -63,11 +69,11 @@ fn expect_exact_fit(window: [Sample], at: Int, degree: Size) {
     readings[i].mul(denominator).sub(dot(coefficients, powers.map(row => row[i])))
   })
 
-  spare = max(window.size - terms, 1)  // With none to spare, nothing is missed.
+  spare = max(window.size - term_count, 1)  // With none to spare, nothing is missed.
   scatter = ratio(dot(misses, misses), denominator.pow(2).mul_int(spare)).sqrt()
 
   for k, result in [some(found.value), found.slope, found.curvature.map(rate => rate / 2.0)] {
-    expect (result is not none) == (k == 0 or k <= degree < terms)
+    expect (result is not none) == (k == 0 or k <= degree < term_count)
     number = result else continue
     error = (number - ratio(coefficients[k], denominator)).abs()
     own = window.map(sample => rounding(sample.value.abs(), largest, scatter))
@@ -76,10 +82,11 @@ fn expect_exact_fit(window: [Sample], at: Int, degree: Size) {
     // The rest is slow to work out, and only matters where huge terms cancel.
     moves = sizes_of_fit(filter, powers, readings).map(size => rounding(size, largest, scatter))
     expect error
-      <= effect_of_readings(filter, moves, k) + effect_of_steps(offsets, readings, at, terms, k)
+      <= effect_of_readings(filter, moves, k)
+        + effect_of_steps(offsets, readings, at, term_count, k)
   }
 
-  expect (found.scatter is not none) == (window.size > terms)
+  expect (found.scatter is not none) == (window.size > term_count)
   if found.scatter is some(number) { expect number.is_near(scatter, largest / F64(parts)) }
 }
 

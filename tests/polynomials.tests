@@ -48,12 +48,12 @@ fn Run.expect_reproduced(edit self, estimates: [Estimate], end: Int, options: Op
 // Each result is as near as it would be if every reading had moved by one part in 10^14 of the
 // polynomial's terms, which were rounded as the readings were worked out.
 fn Run.expect_numbers(self, found: Estimate, window: [Sample], degree: Int) {
-  terms = min(degree + 1, Set.of(window.map(sample => (sample.time + 0.0).bits())).size)
+  term_count = min(degree + 1, Set.of(window.map(sample => (sample.time + 0.0).bits())).size)
   nudge = 1e-14 * evaluate(@coefficients.map(c => c.abs()), found.window_end - @origin)
-  gains = noise_gains(window, found.time, terms)
+  gains = noise_gains(window, found.time, term_count)
   var derivative = copy @coefficients
   for k, result in [some(found.value), found.slope, found.curvature] {
-    expect (result is not none) == (k == 0 or k <= degree < terms)
+    expect (result is not none) == (k == 0 or k <= degree < term_count)
     if result is some(number) {
       expect number.is_near(evaluate(derivative, found.time - @origin), nudge * gains[k])
     }
@@ -61,17 +61,17 @@ fn Run.expect_numbers(self, found: Estimate, window: [Sample], degree: Int) {
     derivative = differentiate(derivative)
   }
 
-  expect (found.scatter is not none) == (window.size > terms)
+  expect (found.scatter is not none) == (window.size > term_count)
   if found.scatter is some(scatter) { expect scatter <= nudge }
 }
 
 // How far the exact fit's value and its rates could move, if each reading moved by 1.
-fn noise_gains(window: [Sample], time: F64, terms: Size) -> List<F64> {
+fn noise_gains(window: [Sample], time: F64, term_count: Size) -> List<F64> {
   // In units of 2^-shift, every time is a whole number.
   shift = window.map(sample => 53 - sample.time.frexp().1).max() else panic("a window has samples")
   offsets = window.map(sample => whole(sample.time.ldexp(shift)).sub(whole(time.ldexp(shift))))
-  filter = exact_filter(powers_of(offsets, terms))
-  List.filled_by(min(terms, 3), k => {
+  filter = exact_filter(powers_of(offsets, term_count))
+  List.filled_by(min(term_count, 3), k => {
     gain = ratio(total(filter.weights[k].map(weight => weight.abs())), filter.denominator)
     [1.0, 1.0, 2.0][k] * gain.ldexp(k * shift)
   })

@@ -42,8 +42,8 @@ pub fn exact_filter(powers: [List<Integer>]) -> Filter {
   Filter { weights: rows.map(row => copy row[powers.size..]), denominator }
 }
 
-pub fn powers_of(offsets: [Integer], terms: Size) -> List<List<Integer>> {
-  List.filled_by(terms, k => offsets.map(offset => offset.pow(k)))
+pub fn powers_of(offsets: [Integer], term_count: Size) -> List<List<Integer>> {
+  List.filled_by(term_count, k => offsets.map(offset => offset.pow(k)))
 }
 
 pub fn evaluate(coefficients: [F64], time: F64) -> F64 {
