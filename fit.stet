@@ -80,7 +80,7 @@ pub type Fit {
   solution: Solution,
   time_exponent: Exponent,
   value_exponent: Exponent,
-  pub offset: Offset? = none,
+  offset: Offset?,
 }
 
 // How readings that wrap were made smaller for their fit: each had `turns` periods subtracted, and
@@ -99,13 +99,42 @@ pub fn Fit.new(window: [Sample], degree: Int) -> Fit {
     result.has_tame_rates()
   }
 
+  Fit.through(window, window.map(sample => sample.value), degree, none)
+}
+
+// Fits these readings at the window's times, in place of its own.
+pub fn Fit.through(
+  window: [Sample],
+  take readings: List<F64>,
+  degree: Int,
+  offset: Offset?,
+) -> Fit {
+  require not window.is_empty(), readings.size == window.size, degree >= 0
+
+  spec is_plain = offset is none and identical(old readings, window.map(sample => sample.value))
+
+  claim result.degree == degree
+    and result.size() == window.size
+    and identical(result.offset, offset)
+  claim if degree <= 4 and has_clear_times(window, degree + 1) {
+    result.solution.term_count == degree + 1
+  }
+
+  claim if is_plain
+      and degree <= 2
+      and has_clear_times(window, degree + 1)
+      and is_ordinary(window) {
+    result.has_tame_rates()
+  }
+
   times = scale_down(window.map(sample => sample.time))
-  values = scale_down(window.map(sample => sample.value))
+  values = scale_down(readings)
   term_count = min(degree, count_distinct_times(window) - 1) + 1
   proof scaling_keeps_times_apart(window, times, degree + 1)
-  proof scaling_tames_values(window, times, values)
+  proof if is_plain { scaling_tames_values(window, times, values) }
   Fit {
     degree,
+    offset,
     time_exponent: times.exponent,
     value_exponent: values.exponent,
     solution: least_squares.solve(times.numbers, values.numbers, term_count),
@@ -143,6 +172,13 @@ pub fn Fit.estimate(self, window: [Sample], at: Int) -> Estimate {
   if @offset is some(offset) { offset.undo(found) } else { found }
 }
 
+// The reading to fit, for one that's `phase` plus so many turns. The sum is fused, so that it only
+// overflows if the result does.
+pub fn Offset.apply(self, phase: F64, turns: F64) -> F64 {
+  (turns - @turns).mul_add(@period / @unit, phase * (1.0 / @unit))
+}
+
+// Turns an estimate from those readings into one of the moved readings.
 fn Offset.undo(self, found: Estimate) -> Estimate {
   Estimate {
     ..found,

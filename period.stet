@@ -1,8 +1,9 @@
 // Follows readings that wrap around, such as a compass's, and fits them as if they didn't.
 //
-// A reading is split into its phase and a number of whole periods, and only the phase is kept.
-// Whole turns are counted apart from it, and added to the smoothed value last. Adding them to the
-// readings instead would cost the fit more digits the longer that the stream ran.
+// A moved reading is its phase plus a whole number of turns. The window keeps the readings as they
+// were given, and the smoother keeps the turns of the latest one. Each fit works out the rest from
+// those. Turns that the whole window has made are left out of the fit, and added to the smoothed
+// value last, or the fit would lose more digits the longer that the stream ran.
 import ./fit { Estimate, Fit, Offset, Sample, distinct_times, is_in_order }
 
 pub type Period { length: F64 }
@@ -70,55 +71,70 @@ pub fn Period.estimate_alone(
   @fit(window, degree, latest).estimate(window, at)
 }
 
-// The fit through a window's moved readings.
+// The fit through a window's moved readings. `latest` is for its last sample.
 pub fn Period.fit(self, window: [Sample], degree: Int, latest: Winding) -> Fit {
   require not window.is_empty(), degree >= 0
 
   claim result.size() == window.size
 
   phases = window.map(sample => @phase(sample.value))
-  var turns = List.filled(window.size, latest.turns), so_far = latest.turns
-  for i in reverse 1..window.size {
+  turns = @count_turns(phases, latest)
+  base = shared_turns(turns)
+  offset = Offset { turns: base, period: @length, unit: @unit_for(phases, turns, base) }
+  Fit.through(window, move(phases, turns, offset), degree, offset)
+}
+
+// The turns that each reading has made, counted backward from the last one's.
+fn Period.count_turns(self, phases: [F64], latest: Winding) -> List<F64> {
+  claim result.size == phases.size
+
+  var turns = List.filled(phases.size, latest.turns), so_far = latest.turns
+  for i in reverse 1..phases.size {
     so_far -= @turn(phases[i - 1], phases[i])
     turns[i - 1] = so_far
   }
 
-  // The fit leaves out the turns that all of the readings have made, so that it loses no digits as
-  // they add up. That never makes a reading larger, which could drown or overflow it.
-  base = turns.min_by(count => count.abs()) else panic("a window has samples")
-  var unit = 1.0, moved = @move(window, phases, turns, base)
+  turns
+}
 
-  // A few turns of an enormous period overflow, and the fit needs finite readings. A larger unit
-  // would cost tiny numbers their digits, so it's only used then.
-  if @length > 1e270 and not moved.all(sample => sample.value.is_finite()) {
-    unit = F64(1).ldexp(64)
-    shrunk = Period { length: @length / unit }
-    moved = shrunk.move(window, phases.map(phase => phase / unit), turns, base)
+// The turns that all of the readings have made, which is the count that's nearest to 0. Leaving out
+// any more could make a reading larger, and so drown or overflow it.
+fn shared_turns(turns: [F64]) -> F64 {
+  require not turns.is_empty()
+
+  turns.min_by(count => count.abs()) else panic("a window has samples")
+}
+
+// Makes the phases into the readings to fit, in the same list.
+fn move(take phases: List<F64>, turns: [F64], offset: Offset) -> List<F64> {
+  require phases.size == turns.size
+
+  claim result.size == turns.size
+
+  for i, edit phase in phases { phase = offset.apply(phase, turns[i]) }
+  phases
+}
+
+// Each sample adds one turn at most, and no list has 2^64 samples. So in this unit, a window's
+// moved readings are finite whatever the period. It's a power of two, so that dividing by it is
+// exact.
+const large_unit = F64(1).ldexp(64)
+
+// For the same reason, a period up to this never needs that unit.
+const largest_safe_period = F64.max_value() / large_unit
+
+// The fit needs finite readings, and a few turns of an enormous period overflow. The large unit
+// would cost tiny numbers their digits, so it's only for a window in which that happens.
+fn Period.unit_for(self, phases: [F64], turns: [F64], base: F64) -> F64 {
+  require phases.size == turns.size
+
+  if @length <= largest_safe_period { return 1.0 }
+  unscaled = Offset { turns: base, period: @length, unit: 1.0 }
+  for i, phase in phases {
+    if not unscaled.apply(phase, turns[i]).is_finite() { return large_unit }
   }
 
-  proof same_times_count_alike(window, moved)
-  var found = Fit.new(moved, degree)
-  found.offset = Offset { turns: base, period: @length, unit }
-  found
-}
-
-// Gives each sample its moved reading, less `base` periods. The sum is fused, so that it only
-// overflows if the result does.
-fn Period.move(self, window: [Sample], phases: [F64], turns: [F64], base: F64) -> List<Sample> {
-  require phases.size == window.size, turns.size == window.size
-
-  List.filled_by(window.size, i => Sample {
-    time: window[i].time,
-    value: (turns[i] - base).mul_add(@length, phases[i]),
-  })
-}
-
-proof fn same_times_count_alike(a: [Sample], b: [Sample]) {
-  require a.size == b.size, every i, sample in a { identical(sample.time, b[i].time) }
-
-  claim distinct_times(a) == distinct_times(b)
-
-  if a.size > 0 { same_times_count_alike(a[..a.size - 1], b[..b.size - 1]) }
+  1.0
 }
 
 // The rest of this file defines the words that claims use.
