@@ -6,6 +6,8 @@
 // is largest, which is Leja's order, and keeps the polynomials apart however the times are spaced.
 // Modified Gram-Schmidt then makes them orthogonal, and subtracts each from the values in turn.
 // A rough fit is subtracted before that, so that small values keep their digits beside large ones.
+//
+// A curve here is a function of time, known by a list of its values at the points.
 
 part proofs/full_degree, proofs/no_overflow
 
@@ -13,7 +15,7 @@ part proofs/full_degree, proofs/no_overflow
 pub type Solution {
   times: List<F64>,
   values: List<F64>,
-  residual: Curve,
+  residual: List<F64>,
   // The polynomial is the sum of these two and a constant, which its rates don't need.
   rough: List<Term>,
   fine: List<Term>,
@@ -21,7 +23,7 @@ pub type Solution {
   pub readonly squared_error: F64,
   // How many coefficients were fitted.
   pub readonly term_count: Size,
-} where values.size == times.size and residual.values.size == times.size
+} where values.size == times.size and residual.size == times.size
 
 pub data Rates { slope: F64 = 0.0, curvature: F64 = 0.0 }
 
@@ -31,12 +33,9 @@ type Factor { root: F64, scale: F64 }
 // A multiple of one of Newton's polynomials. In a list, the first follows the constant 1.
 type Term { factor: Factor, multiple: F64 }
 
-// A function of time, known by its value at each point.
-type Curve { values: List<F64> }
-
 // One of Newton's polynomials, less its parts along the basis curves of lower degree.
 type BasisCurve {
-  curve: Curve,
+  curve: List<F64>,
   squared_length: F64,
   // The point at which the Newton polynomial is largest, and its last factor unless it's constant.
   anchor: Int,
@@ -66,11 +65,11 @@ pub fn solve(take times: List<F64>, take values: List<F64>, term_count: Int) -> 
   claim if is_tame { result.has_tame_rates() }
 
   basis = make_basis(times, term_count)
-  var residual = Curve { values: copy values }
-  rough = residual.subtract_rough_fit(times, basis)
+  var residual = copy values
+  rough = subtract_rough_fit(edit residual, times, basis)
   proof if is_tame { parts_are_bounded(residual, basis) }
-  fine = newton_terms(basis, residual.subtract_parts_along(basis))
-  squared_error = residual.dot(residual)
+  fine = newton_terms(basis, subtract_parts_along(edit residual, basis))
+  squared_error = dot(residual, residual)
   Solution { times, values, residual, rough, fine, squared_error, term_count: basis.size }
 }
 
@@ -80,7 +79,7 @@ pub fn Solution.size(self) -> Size { @times.size }
 pub fn Solution.value(self, at: Int) -> F64 {
   require 0 <= at < @size()
 
-  @values[at] - @residual.values[at]
+  @values[at] - @residual[at]
 }
 
 pub fn Solution.rates(self, at: Int) -> Rates {
@@ -146,24 +145,26 @@ fn make_basis(times: [F64], term_count: Int) -> List<BasisCurve> {
 
   claim if is_tame { is_bounded(result, times.size) }
 
-  var newton = Curve { values: List.filled(times.size, 1.0) }
+  var newton = List.filled(times.size, 1.0)
   var basis = List<BasisCurve>()
   basis.reserve(min(term_count, times.size))
   for degree in 0..term_count {
-    invariant basis.size == degree and newton.values.size == times.size
+    invariant basis.size == degree and newton.size == times.size
     invariant if is_tame { is_sound(basis, newton) }  // This is why no length is near zero.
     invariant if are_modest(times) and term_count <= min(5, times_apart(times, least_step)) {
-      has_survivors(times, newton.values, max(degree - 1, 0))
+      has_survivors(times, newton, max(degree - 1, 0))
     }
 
     spec previous = newton
     var factor: Factor? = none
-    if basis.last() is some(last) { factor = newton.raise_degree(times, last.anchor) else break }
+    if basis.last() is some(last) {
+      factor = raise_degree(edit newton, times, last.anchor) else break
+    }
 
     var curve = copy newton
-    parts = curve.subtract_parts_along(basis)
-    anchor = newton.values.find_max_by(value => value.abs()) else panic("there is a point")
-    next = BasisCurve { squared_length: curve.dot(curve), curve, anchor, factor, parts }
+    parts = subtract_parts_along(edit curve, basis)
+    anchor = newton.find_max_by(value => value.abs()) else panic("there is a point")
+    next = BasisCurve { squared_length: dot(curve, curve), curve, anchor, factor, parts }
     prove if is_tame { is_sound(basis + [next], newton) } by {
       basis_stays_sound(basis, previous, newton, next)
     }
@@ -223,49 +224,49 @@ fn newton_terms(basis: [BasisCurve], take multiples: List<F64>) -> List<Term> {
 // Gram-Schmidt spreads the rounding of the largest value over all of the points, which would drown
 // a burst of small values beside a distant large one. Here each of Newton's polynomials is fitted
 // to the anchor that needs the least of it, so none is much larger at an anchor than the value is.
-fn Curve.subtract_rough_fit(edit self, times: [F64], basis: [BasisCurve]) -> List<Term> {
-  require @values.size == times.size, not basis.is_empty()
+fn subtract_rough_fit(edit values: [F64], times: [F64], basis: [BasisCurve]) -> List<Term> {
+  require values.size == times.size, not basis.is_empty()
   proved require fits(basis, times.size)
 
   spec is_tame = basis.size <= min(3, times_apart(times, least_step))
     and are_modest(times)
-    and are_within(old @values, 2.01)
+    and are_within(old values, 2.01)
 
-  claim @values.size == times.size
-  claim if is_tame { are_within(@values, 600.0) and are_tame(result) }
+  claim values.size == times.size
+  claim if is_tame { are_within(values, 600.0) and are_tame(result) }
 
-  largest = largest_magnitude(@values)
+  largest = largest_magnitude(values)
 
   // No value counts as less than this, or a run of zeros could be followed until it underflowed.
   least = F64.epsilon() * largest
-  var newton = Curve { values: List.filled(times.size, 1.0) }, last_factor: Factor? = none
+  var newton = List.filled(times.size, 1.0), last_factor: Factor? = none
   var terms = List<Term>()
-  proof constant_has_survivors(times, newton.values, times.size)
+  proof constant_has_survivors(times, newton, times.size)
   for degree in 0..basis.size {
-    invariant @values.size == times.size and newton.values.size == times.size
-    invariant if is_tame { has_survivors(times, newton.values, degree) }
-    invariant if is_tame { newton.is_newton() and @is_rough(degree) }
+    invariant values.size == times.size and newton.size == times.size
+    invariant if is_tame { has_survivors(times, newton, degree) }
+    invariant if is_tame { is_newton(newton) and is_rough(values, degree) }
     invariant if is_tame {
       are_tame(terms) and terms.size == max(degree - 1, 0) and is_tame_factor(last_factor, degree)
     }
 
     best = basis.min_by(member => {
-      (@values[member.anchor].abs() + least) / newton.values[member.anchor].abs()
+      (values[member.anchor].abs() + least) / newton[member.anchor].abs()
     }) else panic("there is an anchor")
 
-    multiple = @values[best.anchor] / newton.values[best.anchor]
+    multiple = values[best.anchor] / newton[best.anchor]
 
     // Underflow can leave no anchor that's of use. A huge multiple would add more rounding than it
     // saved, and Gram-Schmidt finds the same fit from whatever is left.
     if not (multiple.abs() <= 64.0 * largest) { break }
-    prove if is_tame { @minus(multiple, newton).is_rough(degree + 1) } by {
-      rough_fit_stays_bounded(self, multiple, newton, degree)
+    prove if is_tame { is_rough(minus(values, multiple, newton), degree + 1) } by {
+      rough_fit_stays_bounded(values, multiple, newton, degree)
     }
 
-    @subtract(multiple, newton)
+    subtract(edit values, multiple, newton)
     if last_factor is some(factor) { terms.push(Term { factor, multiple }) }
     if degree + 1 == basis.size { break }
-    last_factor = newton.raise_degree(times, best.anchor) else break
+    last_factor = raise_degree(edit newton, times, best.anchor) else break
   }
 
   terms
@@ -273,79 +274,79 @@ fn Curve.subtract_rough_fit(edit self, times: [F64], basis: [BasisCurve]) -> Lis
 
 // Multiplies one of Newton's polynomials by (time - times[point]), and scales it so that its
 // largest value has size 1. Returns none if it's zero at every point, because each time is a root.
-fn Curve.raise_degree(edit self, times: [F64], point: Int) -> Factor? {
-  require @values.size == times.size, 0 <= point < times.size
+fn raise_degree(edit newton: [F64], times: [F64], point: Int) -> Factor? {
+  require newton.size == times.size, 0 <= point < times.size
 
   claim every degree in 0..4 {
-    if can_raise(times, old @values, degree) {
-      result is not none and has_survivors(times, @values, degree + 1)
+    if can_raise(times, old newton, degree) {
+      result is not none and has_survivors(times, newton, degree + 1)
     }
   }
 
   claim every degree in 0..2 {
-    if can_raise(times, old @values, degree) and (old self).is_newton() {
-      @is_newton()
-        and adds_a_root(old @values, @values, point)
+    if can_raise(times, old newton, degree) and is_newton(old newton) {
+      is_newton(newton)
+        and adds_a_root(old newton, newton, point)
         and result is some(factor)
         and factor.is_tame(degree)
     }
   }
 
   root = times[point]
-  for i, time in times { @values[i] *= time - root }
+  for i, time in times { newton[i] *= time - root }
 
-  spec products = @values
-  largest = largest_magnitude(@values)
-  proof raising_leaves_survivors(times, old @values, root, @values, largest)
+  spec products = newton
+  largest = largest_magnitude(newton)
+  proof raising_leaves_survivors(times, old newton, root, newton, largest)
   if largest == 0.0 { return none }
 
-  for edit value in @values { value /= largest }
+  for edit value in newton { value /= largest }
   prove every degree in 0..2 {
-    if can_raise(times, old @values, degree) and (old self).is_newton() {
-      @is_newton()
-        and adds_a_root(old @values, @values, point)
+    if can_raise(times, old newton, degree) and is_newton(old newton) {
+      is_newton(newton)
+        and adds_a_root(old newton, newton, point)
         and Factor { root, scale: largest }.is_tame(degree)
     }
   } by {
-    raising_stays_bounded(times, old self, point, products, largest, self, degree)
+    raising_stays_bounded(times, old newton, point, products, largest, newton, degree)
   }
 
   Factor { root, scale: largest }
 }
 
 // Subtracts the multiple of each basis curve that leaves this orthogonal to it, and returns those.
-fn Curve.subtract_parts_along(edit self, basis: [BasisCurve]) -> List<F64> {
-  proved require fits(basis, @values.size)
+fn subtract_parts_along(edit curve: [F64], basis: [BasisCurve]) -> List<F64> {
+  proved require fits(basis, curve.size)
 
-  claim identical(self, (old self).without_parts_along(basis))
+  claim identical(curve, without_parts_along(old curve, basis))
   claim result.size == basis.size and every k, part in result {
-    identical(part, (old self).without_parts_along(basis[..k]).multiple_of(basis[k]))
+    identical(part, part_along(without_parts_along(old curve, basis[..k]), basis[k]))
   }
 
   var parts = List.filled(basis.size, 0.0)
   for done, member in basis {
-    parts[done] = @dot(member.curve) / member.squared_length
-    @subtract(parts[done], member.curve)
+    parts[done] = dot(curve, member.curve) / member.squared_length
+    subtract(edit curve, parts[done], member.curve)
   }
 
   parts
 }
 
-fn Curve.subtract(edit self, multiple: F64, other: Curve) {
-  require @values.size == other.values.size
+fn subtract(edit curve: [F64], multiple: F64, other: [F64]) {
+  require curve.size == other.size
 
-  claim identical(self, (old self).minus(multiple, other))
+  claim identical(curve, minus(old curve, multiple, other))
 
-  for i, value in other.values { @values[i] -= multiple * value }
+  for i, value in other { curve[i] -= multiple * value }
 }
 
-fn Curve.dot(self, other: Curve) -> F64 {
-  require @values.size == other.values.size
+fn dot(curve: [F64], other: [F64]) -> F64 {
+  require curve.size == other.size
 
-  claim identical(result, sum_of_products(@values, other.values, @values.size))
+  claim identical(result, sum_of_products(curve, other, curve.size))
 
   var sum = 0.0
-  for i, value in @values { sum += value * other.values[i] }
+  for i, value in curve { sum += value * other[i] }
   sum
 }
 

@@ -12,51 +12,49 @@ spec fn sum_of_products(a: [F64], b: [F64], n: Int) -> F64 {
   if n == 0 { 0.0 } else { sum_of_products(a, b, n - 1) + a[n - 1] * b[n - 1] }
 }
 
-spec fn Curve.multiple_of(self, other: BasisCurve) -> F64 {
-  require @values.size == other.curve.values.size
+spec fn part_along(curve: [F64], other: BasisCurve) -> F64 {
+  require curve.size == other.curve.size
 
-  sum_of_products(@values, other.curve.values, @values.size) / other.squared_length
+  sum_of_products(curve, other.curve, curve.size) / other.squared_length
 }
 
-spec fn Curve.without_part_along(self, other: BasisCurve) -> Curve {
-  require @values.size == other.curve.values.size
+spec fn without_part_along(curve: [F64], other: BasisCurve) -> [F64] {
+  require curve.size == other.curve.size
 
-  claim result.values.size == @values.size
+  claim result.size == curve.size
 
-  @minus(@multiple_of(other), other.curve)
+  minus(curve, part_along(curve, other), other.curve)
 }
 
-spec fn Curve.minus(self, multiple: F64, other: Curve) -> Curve {
-  require @values.size == other.values.size
+spec fn minus(curve: [F64], multiple: F64, other: [F64]) -> [F64] {
+  require curve.size == other.size
 
-  claim result.values.size == @values.size
+  claim result.size == curve.size
 
-  Curve { values: range_list(0, @values.size).map(i => @values[i] - multiple * other.values[i]) }
+  range_list(0, curve.size).map(i => curve[i] - multiple * other[i])
 }
 
-spec fn Curve.without_parts_along(self, basis: [BasisCurve]) -> Curve {
-  require fits(basis, @values.size)
+spec fn without_parts_along(curve: [F64], basis: [BasisCurve]) -> [F64] {
+  require fits(basis, curve.size)
 
-  claim result.values.size == @values.size
+  claim result.size == curve.size
 
-  last = basis.last() else return self
-  @without_parts_along(basis[..basis.size - 1]).without_part_along(last)
+  last = basis.last() else return curve
+  without_part_along(without_parts_along(curve, basis[..basis.size - 1]), last)
 }
 
 spec fn fits(basis: [BasisCurve], size: Int) -> Bool {
   every k, member in basis {
-    member.curve.values.size == size and 0 <= member.anchor < size and member.parts.size == k
+    member.curve.size == size and 0 <= member.anchor < size and member.parts.size == k
   }
 }
 
-spec fn Curve.is_within(self, bound: F64) -> Bool { are_within(@values, bound) }
-
-spec fn Curve.is_constant(self) -> Bool {
-  every value in @values { value == 1.0 }
+spec fn is_constant(curve: [F64]) -> Bool {
+  every value in curve { value == 1.0 }
 }
 
-spec fn Curve.is_newton(self) -> Bool {
-  @is_within(1.0) and any value in @values { value.abs() >= 0.99 }
+spec fn is_newton(curve: [F64]) -> Bool {
+  are_within(curve, 1.0) and any value in curve { value.abs() >= 0.99 }
 }
 
 // What's known of the factor that raises one of Newton's polynomials from this degree, 0 or 1.
@@ -88,17 +86,17 @@ spec fn adds_a_root(before: [F64], after: [F64], point: Int) -> Bool {
 }
 
 // What's known of the values once so many terms of the rough fit have been subtracted.
-spec fn Curve.is_rough(self, term_count: Int) -> Bool {
+spec fn is_rough(values: [F64], term_count: Int) -> Bool {
   match term_count {
-    0 => @is_within(3.0)
-    1 => @is_within(150.0)
-    2 => @is_within(300.0)
-    else => @is_within(600.0)
+    0 => are_within(values, 3.0)
+    1 => are_within(values, 150.0)
+    2 => are_within(values, 300.0)
+    else => are_within(values, 600.0)
   }
 }
 
 spec fn BasisCurve.is_bounded(self, values: F64, least_squared_length: F64) -> Bool {
-  @curve.is_within(values) and least_squared_length <= @squared_length <= 1e20
+  are_within(@curve, values) and least_squared_length <= @squared_length <= 1e20
 }
 
 // What's known of the first three basis curves.
@@ -107,12 +105,12 @@ spec fn is_bounded(basis: [BasisCurve], size: Int) -> Bool {
     and 1 <= size <= 10_000
     and basis.size <= 3
     and (if basis.size >= 1 {
-      basis[0].curve.is_constant() and basis[0].is_bounded(1.0, 0.99 * F64(size))
+      is_constant(basis[0].curve) and basis[0].is_bounded(1.0, 0.99 * F64(size))
     })
     and (if basis.size >= 2 { basis[1].is_bounded(2.1, 0.2) })
     and (every k, member in basis { is_tame_factor(member.factor, k) })
     and (if basis.size == 3 {
-      values = basis[2].curve.values
+      values = basis[2].curve
       basis[2].is_bounded(5.1e5, 0.039)
         and basis[2].parts[1].abs() <= 2.35e5
         and identical(basis[2].squared_length, sum_of_products(values, values, size))
@@ -120,54 +118,54 @@ spec fn is_bounded(basis: [BasisCurve], size: Int) -> Bool {
 }
 
 // The same, with what's known of the Newton polynomial that the last came from.
-spec fn is_sound(basis: [BasisCurve], newton: Curve) -> Bool {
-  is_bounded(basis, newton.values.size)
-    and (if basis.size <= 1 { newton.is_constant() })
+spec fn is_sound(basis: [BasisCurve], newton: [F64]) -> Bool {
+  is_bounded(basis, newton.size)
+    and (if basis.size <= 1 { is_constant(newton) })
     and (if basis.size == 2 {
-      newton.is_newton()
-        and newton.values[basis[1].anchor].abs() >= 0.99
-        and (any value in newton.values { value == 0.0 })
-        and identical(basis[1].curve, newton.without_part_along(basis[0]))
+      is_newton(newton)
+        and newton[basis[1].anchor].abs() >= 0.99
+        and (any value in newton { value == 0.0 })
+        and identical(basis[1].curve, without_part_along(newton, basis[0]))
     })
 }
 
 proof fn raising_stays_bounded(
   times: [F64],
-  before: Curve,
+  before: [F64],
   point: Int,
   products: [F64],
   largest: F64,
-  after: Curve,
+  after: [F64],
   degree: Int,
 ) {
-  require 0 <= degree < 2, can_raise(times, before.values, degree), before.is_newton()
-  require times.size == products.size == after.values.size
+  require 0 <= degree < 2, can_raise(times, before, degree), is_newton(before)
+  require times.size == products.size == after.size
   require 0 <= point < times.size
 
   spec root = times[point]
 
-  require every i in 0..times.size { identical(products[i], before.values[i] * (times[i] - root)) }
+  require every i in 0..times.size { identical(products[i], before[i] * (times[i] - root)) }
   require is_largest_magnitude(largest, products)
-  require every i in 0..times.size { identical(after.values[i], products[i] / largest) }
+  require every i in 0..times.size { identical(after[i], products[i] / largest) }
 
-  claim after.is_newton() and adds_a_root(before.values, after.values, point)
+  claim is_newton(after) and adds_a_root(before, after, point)
   claim Factor { root, scale: largest }.is_tame(degree)
 
   prove root.abs() <= 2.01
 
-  raising_one_degree(times, before.values, root, products, largest, after.values, degree)
+  raising_one_degree(times, before, root, products, largest, after, degree)
   prove 4.0 * least_value(degree + 1) <= largest <= 4.1
   prove every i in 0..times.size {
-    if products[i].abs() == largest { after.values[i].abs() >= 0.99 }
+    if products[i].abs() == largest { after[i].abs() >= 0.99 }
   } by {
     peak_is_one(products[i], largest)
   }
 
-  prove any value in after.values { value.abs() >= 0.99 }
+  prove any value in after { value.abs() >= 0.99 }
   prove every i in 0..times.size {
-    if before.values[i] == 0.0 or times[i] == root { after.values[i] == 0.0 }
+    if before[i] == 0.0 or times[i] == root { after[i] == 0.0 }
   } by {
-    root_is_zero(before.values[i], times[i], root, largest)
+    root_is_zero(before[i], times[i], root, largest)
   }
 }
 
@@ -184,122 +182,116 @@ proof fn root_is_zero(value: F64, time: F64, root: F64, largest: F64) {
   claim value * (time - root) / largest == 0.0
 }
 
-proof fn basis_stays_sound(basis: [BasisCurve], previous: Curve, newton: Curve, next: BasisCurve) {
-  require basis.size < 3, is_sound(basis, previous), newton.values.size == previous.values.size
+proof fn basis_stays_sound(basis: [BasisCurve], previous: [F64], newton: [F64], next: BasisCurve) {
+  require basis.size < 3, is_sound(basis, previous), newton.size == previous.size
   require if basis.is_empty() {
-    newton.is_constant()
+    is_constant(newton)
   } else {
-    newton.is_newton() and adds_a_root(previous.values, newton.values, basis[basis.size - 1].anchor)
+    is_newton(newton) and adds_a_root(previous, newton, basis[basis.size - 1].anchor)
   }
 
-  require 0 <= next.anchor < newton.values.size, newton.values[next.anchor].abs() >= 0.99
-  require identical(next.curve, newton.without_parts_along(basis))
+  require 0 <= next.anchor < newton.size, newton[next.anchor].abs() >= 0.99
+  require identical(next.curve, without_parts_along(newton, basis))
   require is_tame_factor(next.factor, basis.size), next.parts.size == basis.size
   require every k, part in next.parts {
-    identical(part, newton.without_parts_along(basis[..k]).multiple_of(basis[k]))
+    identical(part, part_along(without_parts_along(newton, basis[..k]), basis[k]))
   }
 
-  require identical(
-    next.squared_length,
-    sum_of_products(next.curve.values, next.curve.values, newton.values.size),
-  )
+  require identical(next.squared_length, sum_of_products(next.curve, next.curve, newton.size))
 
   claim is_sound(basis + [next], newton)
 
-  spec size = newton.values.size
+  spec size = newton.size
   if basis.size == 0 {
-    ones_add_up(next.curve.values, size)
+    ones_add_up(next.curve, size)
   } else if basis.size == 1 {
-    prove identical(next.curve, newton.without_part_along(basis[0])) by {
-      unfold newton.without_parts_along(basis) 2
+    prove identical(next.curve, without_part_along(newton, basis[0])) by {
+      unfold without_parts_along(newton, basis) 2
     }
 
     subtracting_constant(newton, basis[0], 1.0)
-    prove next.curve.is_within(2.1)
+    prove are_within(next.curve, 2.1)
     line_is_not_small(newton, basis[0])
-    squares_add_up(next.curve.values, size, 2.1, 0.48)
+    squares_add_up(next.curve, size, 2.1, 0.48)
     prove next.is_bounded(2.1, 0.2)
   } else {
-    spec partly = newton.without_part_along(basis[0])
-    prove identical(next.curve, partly.without_part_along(basis[1])) by {
-      unfold newton.without_parts_along(basis) 3
+    spec partly = without_part_along(newton, basis[0])
+    prove identical(next.curve, without_part_along(partly, basis[1])) by {
+      unfold without_parts_along(newton, basis) 3
     }
 
-    prove identical(next.parts[1], partly.multiple_of(basis[1])) by {
-      unfold newton.without_parts_along(basis[..1]) 2
+    prove identical(next.parts[1], part_along(partly, basis[1])) by {
+      unfold without_parts_along(newton, basis[..1]) 2
     }
 
     subtracting_constant(previous, basis[0], 1.0)
     subtracting_constant(newton, basis[0], 1.0)
     subtracting(partly, basis[1], 2.1, 2.1, 0.2, 2.35e5)
-    prove next.curve.is_within(5.1e5)
+    prove are_within(next.curve, 5.1e5)
     parabola_is_not_small(previous, newton, basis[0], basis[1])
-    squares_add_up(next.curve.values, size, 5.1e5, 0.2)
+    squares_add_up(next.curve, size, 5.1e5, 0.2)
     prove next.is_bounded(5.1e5, 0.039)
   }
 }
 
-proof fn parts_are_bounded(readings: Curve, basis: [BasisCurve]) {
-  require is_bounded(basis, readings.values.size), basis.size >= 1, readings.is_within(600.0)
+proof fn parts_are_bounded(readings: [F64], basis: [BasisCurve]) {
+  require is_bounded(basis, readings.size), basis.size >= 1, are_within(readings, 600.0)
 
   claim if basis.size >= 2 {
-    readings.without_parts_along(basis[..1]).multiple_of(basis[1]).abs() <= 1.5e8
+    part_along(without_parts_along(readings, basis[..1]), basis[1]).abs() <= 1.5e8
   }
 
   claim if basis.size == 3 {
-    readings.without_parts_along(basis[..2]).multiple_of(basis[2]).abs() <= 2.6e16
+    part_along(without_parts_along(readings, basis[..2]), basis[2]).abs() <= 2.6e16
   }
 
   subtracting_constant(readings, basis[0], 600.0)
   if basis.size >= 2 {
-    spec first = readings.without_part_along(basis[0])
+    spec first = without_part_along(readings, basis[0])
     subtracting(first, basis[1], 1300.0, 2.1, 0.2, 1.5e8)
     if basis.size == 3 {
-      spec second = first.without_part_along(basis[1])
+      spec second = without_part_along(first, basis[1])
 
       // A basis curve with a large value has a large length to divide by.
-      if are_within(basis[2].curve.values, 300.0) {
+      if are_within(basis[2].curve, 300.0) {
         subtracting(second, basis[2], 3.2e8, 300.0, 0.039, 2.6e16)
       } else {
-        squares_add_up(basis[2].curve.values, readings.values.size, 5.1e5, 300.0)
+        squares_add_up(basis[2].curve, readings.size, 5.1e5, 300.0)
         subtracting(second, basis[2], 3.2e8, 5.1e5, 8e4, 2.6e16)
       }
     }
   }
 }
 
-proof fn rough_fit_stays_bounded(rest: Curve, multiple: F64, newton: Curve, degree: Int) {
-  require 0 <= degree < 3, rest.values.size == newton.values.size
-  require rest.is_rough(degree), newton.is_newton(), multiple.abs() <= 130.0
+proof fn rough_fit_stays_bounded(rest: [F64], multiple: F64, newton: [F64], degree: Int) {
+  require 0 <= degree < 3, rest.size == newton.size
+  require is_rough(rest, degree), is_newton(newton), multiple.abs() <= 130.0
 
-  claim rest.minus(multiple, newton).is_rough(degree + 1) by { cases degree }
+  claim is_rough(minus(rest, multiple, newton), degree + 1) by { cases degree }
 }
 
-proof fn subtracting_constant(curve: Curve, constant: BasisCurve, values: F64) {
-  spec size = curve.values.size
+proof fn subtracting_constant(curve: [F64], constant: BasisCurve, values: F64) {
+  spec size = curve.size
 
-  require 1 <= size <= 10_000, size == constant.curve.values.size
-  require constant.curve.is_constant(), 0.99 * F64(size) <= constant.squared_length <= 1e20
-  require 1.0 <= values <= 600.0, curve.is_within(values)
+  require 1 <= size <= 10_000, size == constant.curve.size
+  require is_constant(constant.curve), 0.99 * F64(size) <= constant.squared_length <= 1e20
+  require 1.0 <= values <= 600.0, are_within(curve, values)
 
-  claim curve.multiple_of(constant).abs() <= 1.05 * values
-  claim curve.without_part_along(constant).is_within(2.09 * values)
+  claim part_along(curve, constant).abs() <= 1.05 * values
+  claim are_within(without_part_along(curve, constant), 2.09 * values)
 
-  prove every i in 0..size {
-    (curve.values[i] * constant.curve.values[i]).abs() <= 1.001 * values
-  }
+  prove every i in 0..size { (curve[i] * constant.curve[i]).abs() <= 1.001 * values }
 
-  products_add_up(curve.values, constant.curve.values, size, 1.001 * values)
+  products_add_up(curve, constant.curve, size, 1.001 * values)
   mean_is_bounded(
-    sum_of_products(curve.values, constant.curve.values, size),
+    sum_of_products(curve, constant.curve, size),
     constant.squared_length,
     F64(size),
     values,
   )
-  prove curve.multiple_of(constant).abs() <= 1.05 * values
+  prove part_along(curve, constant).abs() <= 1.05 * values
   prove every i in 0..size {
-    (curve.values[i] - curve.multiple_of(constant) * constant.curve.values[i]).abs()
-      <= 2.09 * values
+    (curve[i] - part_along(curve, constant) * constant.curve[i]).abs() <= 2.09 * values
   }
 }
 
@@ -311,44 +303,36 @@ proof fn mean_is_bounded(sum: F64, length: F64, size: F64, values: F64) {
 }
 
 proof fn subtracting(
-  curve: Curve,
+  curve: [F64],
   other: BasisCurve,
   values: F64,
   other_values: F64,
   length: F64,
   multiple: F64,
 ) {
-  spec size = curve.values.size
+  spec size = curve.size
 
-  require size <= 10_000, size == other.curve.values.size
-  require curve.is_within(values), other.is_bounded(other_values, length)
+  require size <= 10_000, size == other.curve.size
+  require are_within(curve, values), other.is_bounded(other_values, length)
   require 1.0 <= values <= 4e8, 1.0 <= other_values <= 1e6
   require 0.01 <= length <= 1e5, 1.03e4 * (values * other_values) / length <= multiple
   require 1.0 <= multiple <= 3e17
 
-  claim curve.multiple_of(other).abs() <= multiple
-  claim curve.without_part_along(other).is_within(1.01 * (values + multiple * other_values))
+  claim part_along(curve, other).abs() <= multiple
+  claim are_within(without_part_along(curve, other), 1.01 * (values + multiple * other_values))
 
-  spec found = curve.multiple_of(other)
+  spec found = part_along(curve, other)
   prove every i in 0..size {
-    (curve.values[i] * other.curve.values[i]).abs() <= 1.001 * (values * other_values)
+    (curve[i] * other.curve[i]).abs() <= 1.001 * (values * other_values)
   } by {
-    product_is_bounded(curve.values[i], other.curve.values[i], values, other_values)
+    product_is_bounded(curve[i], other.curve[i], values, other_values)
   }
 
-  products_add_up(curve.values, other.curve.values, size, 1.001 * (values * other_values))
+  products_add_up(curve, other.curve, size, 1.001 * (values * other_values))
   prove every i in 0..size {
-    (curve.values[i] - found * other.curve.values[i]).abs()
-      <= 1.01 * (values + multiple * other_values)
+    (curve[i] - found * other.curve[i]).abs() <= 1.01 * (values + multiple * other_values)
   } by {
-    difference_is_bounded(
-      curve.values[i],
-      found,
-      other.curve.values[i],
-      values,
-      multiple,
-      other_values,
-    )
+    difference_is_bounded(curve[i], found, other.curve[i], values, multiple, other_values)
   }
 }
 
@@ -422,75 +406,62 @@ proof fn square_adds(sum: F64, value: F64, n: Int, least: F64) {
   claim if value.abs() >= least { sum + value * value >= 0.99 * least * least }
 }
 
-proof fn line_is_not_small(line: Curve, constant: BasisCurve) {
-  require line.values.size == constant.curve.values.size, constant.curve.is_constant()
-  require line.multiple_of(constant).abs() <= 2.0,
-    line.is_newton(),
-    any value in line.values { value == 0.0 }
+proof fn line_is_not_small(line: [F64], constant: BasisCurve) {
+  require line.size == constant.curve.size, is_constant(constant.curve)
+  require part_along(line, constant).abs() <= 2.0,
+    is_newton(line),
+    any value in line { value == 0.0 }
 
-  claim any value in line.without_part_along(constant).values { value.abs() >= 0.48 }
+  claim any value in without_part_along(line, constant) { value.abs() >= 0.48 }
 
-  spec mean = line.multiple_of(constant)
-  spec after = line.without_part_along(constant).values
-  prove every i in 0..line.values.size {
-    if line.values[i] == 0.0 and mean.abs() >= 0.49
-        or line.values[i].abs() >= 0.99 and mean.abs() < 0.49 {
+  spec mean = part_along(line, constant)
+  spec after = without_part_along(line, constant)
+  prove every i in 0..line.size {
+    if line[i] == 0.0 and mean.abs() >= 0.49 or line[i].abs() >= 0.99 and mean.abs() < 0.49 {
       after[i].abs() >= 0.48
     }
   }
 }
 
 proof fn parabola_is_not_small(
-  line: Curve,
-  parabola: Curve,
+  line: [F64],
+  parabola: [F64],
   constant: BasisCurve,
   sloping: BasisCurve,
 ) {
-  require line.values.size == parabola.values.size == constant.curve.values.size
-  require constant.curve.is_constant(), identical(sloping.curve, line.without_part_along(constant))
-  require line.is_newton(),
-    parabola.is_newton(),
-    adds_a_root(line.values, parabola.values, sloping.anchor)
-  require line.values[sloping.anchor].abs() >= 0.99
-  require any value in line.values { value == 0.0 }
+  require line.size == parabola.size == constant.curve.size
+  require is_constant(constant.curve), identical(sloping.curve, without_part_along(line, constant))
+  require is_newton(line), is_newton(parabola), adds_a_root(line, parabola, sloping.anchor)
+  require line[sloping.anchor].abs() >= 0.99
+  require any value in line { value == 0.0 }
 
-  spec partly = parabola.without_part_along(constant)
-  spec m = line.multiple_of(constant)
-  spec a = parabola.multiple_of(constant)
-  spec b = partly.multiple_of(sloping)
-  spec after = partly.without_part_along(sloping).values
+  spec partly = without_part_along(parabola, constant)
+  spec m = part_along(line, constant)
+  spec a = part_along(parabola, constant)
+  spec b = part_along(partly, sloping)
+  spec after = without_part_along(partly, sloping)
 
   require m.abs() <= 2.0, a.abs() <= 2.0, b.abs() <= 1e6
 
   claim any value in after { value.abs() >= 0.2 }
 
   prove every i in 0..after.size {
-    identical(after[i], parabola.values[i] - a * 1.0 - b * (line.values[i] - m * 1.0))
+    identical(after[i], parabola[i] - a * 1.0 - b * (line[i] - m * 1.0))
   }
 
   prove every i in 0..after.size {
     every j in 0..after.size {
       every k in 0..after.size {
-        if line.values[i] == 0.0
-            and line.values[j].abs() >= 0.99
-            and parabola.values[j] == 0.0
-            and parabola.values[k].abs() >= 0.99 {
+        if line[i] == 0.0
+            and line[j].abs() >= 0.99
+            and parabola[j] == 0.0
+            and parabola[k].abs() >= 0.99 {
           after[i].abs() >= 0.2 or after[j].abs() >= 0.2 or after[k].abs() >= 0.2
         }
       }
     }
   } by {
-    one_of_three(
-      a,
-      b,
-      m,
-      line.values[i],
-      parabola.values[i],
-      line.values[j],
-      parabola.values[j],
-      line.values[k],
-      parabola.values[k],
-    )
+    one_of_three(a, b, m, line[i], parabola[i], line[j], parabola[j], line[k], parabola[k])
   }
 }
 
