@@ -1,7 +1,7 @@
 // Turns one window of samples into the estimate for one of them.
 import ./least_squares {
   Rates, Solution, are_modest, are_within, is_largest_magnitude, largest_magnitude, least_step,
-  stands_apart, times_apart,
+  most_rate, most_scaled, stands_apart, times_apart,
 }
 
 part proofs/scaling

@@ -59,8 +59,8 @@ pub fn solve(take times: List<F64>, take values: List<F64>, term_count: Int) -> 
   // Nor can the rates of a line or a parabola overflow, or be a NaN.
   spec is_tame = term_count <= min(3, times_apart(old times, least_step))
     and are_modest(old times)
-    and old times.size <= 10_000
-    and are_within(old values, 2.01)
+    and old times.size <= most_points
+    and are_within(old values, most_scaled)
 
   claim if is_tame { result.has_tame_rates() }
 
@@ -85,40 +85,24 @@ pub fn Solution.value(self, at: Int) -> F64 {
 pub fn Solution.rates(self, at: Int) -> Rates {
   require 0 <= at < @size()
 
-  claim if @has_tame_rates() {
-    result.slope.abs() <= 2e59 and result.curvature.abs() <= 2e59
-  }
+  claim if @has_tame_rates() { result.are_within(most_rate) }
 
   (rough, fine) = (rates_of(@rough, @times[at]), rates_of(@fine, @times[at]))
   Rates { slope: rough.slope + fine.slope, curvature: rough.curvature + fine.curvature }
 }
 
+// The rates of a sum of Newton's polynomials, at this time.
 fn rates_of(terms: [Term], time: F64) -> Rates {
-  spec is_tame = are_tame(terms) and time.abs() <= 2.01
+  spec is_tame = are_tame(terms) and time.abs() <= most_scaled
 
-  claim if is_tame {
-    result.slope.abs() <= 2e58 and result.curvature.abs() <= 2e58
-  }
+  claim if is_tame { result.are_within(most_rate_of_terms) }
 
   var sum = Rates {}
   var value = 1.0, slope = 0.0, curvature = 0.0  // These are of each Newton polynomial in turn.
   for done, term in terms {
-    invariant if is_tame {
-      match done {
-        0 => value == 1.0
-          and slope == 0.0
-          and curvature == 0.0
-          and sum.slope == 0.0
-          and sum.curvature == 0.0
-        1 => value.abs() <= 1.1e14
-          and slope.abs() <= 2.6e13
-          and curvature.abs() <= 1.0
-          and sum.slope.abs() <= 2e35
-          and sum.curvature.abs() <= 2e35
-        else => sum.slope.abs() <= 2e58 and sum.curvature.abs() <= 2e58
-      }
-    }
+    invariant if is_tame { is_tame_after(done, value, slope, curvature, sum) }
 
+    // This is the product rule, for multiplying by the next factor.
     (distance, scale) = (time - term.factor.root, term.factor.scale)
     curvature = (curvature * distance + 2.0 * slope) / scale
     slope = (slope * distance + value) / scale
@@ -136,7 +120,7 @@ fn make_basis(times: [F64], term_count: Int) -> List<BasisCurve> {
 
   spec is_tame = term_count <= min(3, times_apart(times, least_step))
     and are_modest(times)
-    and times.size <= 10_000
+    and times.size <= most_points
 
   claim 1 <= result.size <= term_count and fits(result, times.size)
   claim if are_modest(times) and term_count <= min(5, times_apart(times, least_step)) {
@@ -180,32 +164,17 @@ fn newton_terms(basis: [BasisCurve], take multiples: List<F64>) -> List<Term> {
   require multiples.size == basis.size
   proved require every k, member in basis { member.parts.size == k }
 
-  spec is_tame = basis.size <= 3
-    and (every k, member in basis { is_tame_factor(member.factor, k) })
-    and (if basis.size >= 2 { (old multiples)[1].abs() <= 1.5e8 })
-    and (if basis.size == 3 {
-      (old multiples)[2].abs() <= 2.6e16 and basis[2].parts[1].abs() <= 2.35e5
-    })
+  spec is_tame = is_tame_sum(basis, old multiples)
 
   claim if is_tame { are_tame(result) }
 
+  // A basis curve is a Newton polynomial less its parts along the earlier curves, so those take
+  // over that much of its multiple, from the highest degree down.
   for k in reverse 1..basis.size {
-    invariant if is_tame and basis.size == 3 { identical(multiples[2], (old multiples)[2]) }
-    invariant if is_tame and basis.size >= 2 {
-      multiples[1].abs() <= if k == basis.size { 1.5e8 } else { 7e21 }
-    }
+    invariant multiples.size == basis.size
+    invariant if is_tame { are_tame_multiples(multiples, k) }
 
-    spec before = multiples
-    for j, part in basis[k].parts {
-      invariant multiples.size == basis.size and every i, multiple in multiples {
-        identical(
-          multiple,
-          if i < j { before[i] - before[k] * basis[k].parts[i] } else { before[i] },
-        )
-      }
-
-      multiples[j] -= multiples[k] * part
-    }
+    subtract(edit multiples[..k], multiples[k], basis[k].parts)
   }
 
   var terms = List<Term>()
@@ -230,10 +199,10 @@ fn subtract_rough_fit(edit values: [F64], times: [F64], basis: [BasisCurve]) -> 
 
   spec is_tame = basis.size <= min(3, times_apart(times, least_step))
     and are_modest(times)
-    and are_within(old values, 2.01)
+    and are_within(old values, most_scaled)
 
   claim values.size == times.size
-  claim if is_tame { are_within(values, 600.0) and are_tame(result) }
+  claim if is_tame { are_within(values, most_residual) and are_tame(result) }
 
   largest = largest_magnitude(values)
 
@@ -373,10 +342,17 @@ fn larger(so_far: F64, next: F64) -> F64 {
 
 // The rest of this file defines the words that claims use.
 
+// Times and values are scaled to under 2, and this leaves room for the prover's rounding.
+pub const most_scaled = 2.01
+
+// The rates are proved finite for up to this many points, by the bounds in proofs/no_overflow.stet.
+const most_points = 10_000
+
+// A step of 1e-13 of the largest time is at least this, once the times are scaled.
 pub const least_step = 9e-14
 
 pub spec fn are_modest(times: [F64]) -> Bool {
-  (every time in times { time.abs() <= 2.01 })
+  (every time in times { time.abs() <= most_scaled })
     and every i in 1..times.size { times[i - 1] <= times[i] }
 }
 
@@ -397,4 +373,8 @@ pub spec fn is_largest_magnitude(largest: F64, numbers: [F64]) -> Bool {
 
 pub spec fn are_within(numbers: [F64], bound: F64) -> Bool {
   every number in numbers { number.abs() <= bound }
+}
+
+spec fn Rates.are_within(self, bound: F64) -> Bool {
+  @slope.abs() <= bound and @curvature.abs() <= bound
 }

@@ -60,7 +60,7 @@ proof fn raising_leaves_survivors(
   largest: F64,
 ) {
   require times.size == before.size == products.size, is_largest_magnitude(largest, products)
-  require if are_modest(times) { root.abs() <= 2.01 }
+  require if are_modest(times) { root.abs() <= most_scaled }
   require every i in 0..times.size { identical(products[i], before[i] * (times[i] - root)) }
 
   spec after = products.map(product => product / largest)
@@ -85,7 +85,7 @@ proof fn raising_one_degree(
 ) {
   require times.size == before.size == products.size == after.size,
     is_largest_magnitude(largest, products)
-  require 0 <= degree < 4, can_raise(times, before, degree), root.abs() <= 2.01
+  require 0 <= degree < 4, can_raise(times, before, degree), root.abs() <= most_scaled
   require every i in 0..times.size { identical(products[i], before[i] * (times[i] - root)) }
   require every i in 0..times.size { identical(after[i], products[i] / largest) }
 
@@ -155,7 +155,7 @@ proof fn root_costs_one_survivor(
   n: Int,
 ) {
   require 0 <= n <= times.size, times.size == before.size == after.size
-  require are_modest(times), root.abs() <= 2.01
+  require are_modest(times), root.abs() <= most_scaled
   require every i in 0..times.size {
     if before[i].abs() >= least_value(degree) and (times[i] - root).abs() >= near {
       after[i].abs() >= least_value(degree + 1)
@@ -174,7 +174,7 @@ proof fn root_costs_one_survivor(
 }
 
 proof fn one_is_near(earlier: F64, later: F64, root: F64) {
-  require -2.01 <= earlier <= later <= 2.01, root.abs() <= 2.01
+  require -most_scaled <= earlier <= later <= most_scaled, root.abs() <= most_scaled
 
   claim if earlier - root > -near { later - root > -near }
   claim if earlier - root > -near and later - earlier >= least_step { (later - root).abs() >= near }

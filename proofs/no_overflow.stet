@@ -6,6 +6,53 @@
 // points. The bounds are loose, and only have to stay under the 1e60 that the prover follows.
 part of least_squares
 
+// Each of these bounds is on a size, and is the formula in its comment with some room for rounding.
+// The line and the parabola are the basis curves of degree 1 and 2.
+
+// The line is a Newton polynomial, of size 1, less its mean.
+const most_line = 2.1
+
+// The parabola's part along the line: most_points × most_line² / least_line_squares.
+const most_parabola_part = 2.35e5
+
+// The parabola itself: most_line + most_parabola_part × most_line.
+const most_parabola = 5.1e5
+
+// Their squared lengths. The line reaches 0.48 somewhere, and the parabola reaches 0.2.
+const least_line_squares = 0.2
+const least_parabola_squares = 0.039
+
+// The scales of their factors: 4 × least_value of each degree.
+const least_line_scale = 4e-14
+const least_parabola_scale = 4e-28
+
+// What's left of the values after the rough fit, and as each basis curve is subtracted from that.
+const most_residual = 600.0        // This is the last step of is_rough.
+const most_less_constant = 1300.0  // 2 × most_residual
+const most_less_line = 3.2e8       // most_less_constant + most_line_multiple × most_line
+
+// How much of the line is subtracted: most_points × most_less_constant × most_line /
+// least_line_squares.
+const most_line_multiple = 1.5e8
+
+// And of the parabola: most_points × most_less_line × 300 / least_parabola_squares. A parabola
+// that reaches 300 has a larger length to divide by, as parts_are_bounded shows.
+const most_parabola_multiple = 2.6e16
+
+// The multiple of Newton's line: most_line_multiple + most_parabola_multiple × most_parabola_part.
+const most_line_term = 7e21
+
+// Newton's line at any of the points, and the slope of its term.
+const most_newton_value = 1.1e14  // 2 × most_scaled / least_line_scale
+const most_newton_slope = 2.6e13  // 1 / least_line_scale
+const most_rate_of_line = 2e35    // most_line_term × most_newton_slope
+
+// The rates of both terms: most_parabola_multiple × 2 × most_newton_value / least_parabola_scale.
+const most_rate_of_terms = 2e58
+
+// The rates of the rough fit and the fine one together: 2 × most_rate_of_terms.
+pub const most_rate = 2e59
+
 spec fn sum_of_products(a: [F64], b: [F64], n: Int) -> F64 {
   require 0 <= n <= a.size == b.size
 
@@ -59,7 +106,8 @@ spec fn is_newton(curve: [F64]) -> Bool {
 
 // What's known of the factor that raises one of Newton's polynomials from this degree, 0 or 1.
 spec fn Factor.is_tame(self, degree: Int) -> Bool {
-  @root.abs() <= 2.01 and (if degree == 0 { 4e-14 } else { 4e-28 }) <= @scale <= 4.1
+  @root.abs() <= most_scaled
+    and (if degree == 0 { least_line_scale } else { least_parabola_scale }) <= @scale <= 4.1
 }
 
 // The same, for the last factor of a Newton polynomial of this degree.
@@ -70,7 +118,39 @@ spec fn is_tame_factor(last: Factor?, degree: Int) -> Bool {
 // What's known of the terms of a line or a parabola.
 spec fn are_tame(terms: [Term]) -> Bool {
   terms.size <= 2 and every k, term in terms {
-    term.factor.is_tame(k) and term.multiple.abs() <= if k == 0 { 7e21 } else { 2.6e16 }
+    term.factor.is_tame(k)
+      and term.multiple.abs() <= if k == 0 { most_line_term } else { most_parabola_multiple }
+  }
+}
+
+// What's known of a sum of multiples of the first three basis curves.
+spec fn is_tame_sum(basis: [BasisCurve], multiples: [F64]) -> Bool {
+  multiples.size == basis.size <= 3
+    and are_tame_multiples(multiples, basis.size)
+    and (every k, member in basis { is_tame_factor(member.factor, k) and member.parts.size == k })
+    and (if basis.size == 3 { basis[2].parts[1].abs() <= most_parabola_part })
+}
+
+// What's known of those multiples, once the ones from `first` on have passed their parts down.
+spec fn are_tame_multiples(multiples: [F64], first: Int) -> Bool {
+  most = if first == multiples.size { most_line_multiple } else { most_line_term }
+  (if multiples.size >= 2 { multiples[1].abs() <= most })
+    and (if multiples.size == 3 { multiples[2].abs() <= most_parabola_multiple })
+}
+
+// What's known of a Newton polynomial and of the sum of the rates, after `done` tame terms.
+spec fn is_tame_after(done: Int, value: F64, slope: F64, curvature: F64, sum: Rates) -> Bool {
+  match done {
+    0 => value == 1.0
+      and slope == 0.0
+      and curvature == 0.0
+      and sum.slope == 0.0
+      and sum.curvature == 0.0
+    1 => value.abs() <= most_newton_value
+      and slope.abs() <= most_newton_slope
+      and curvature.abs() <= 1.0
+      and sum.are_within(most_rate_of_line)
+    else => sum.are_within(most_rate_of_terms)
   }
 }
 
@@ -91,7 +171,7 @@ spec fn is_rough(values: [F64], term_count: Int) -> Bool {
     0 => are_within(values, 3.0)
     1 => are_within(values, 150.0)
     2 => are_within(values, 300.0)
-    else => are_within(values, 600.0)
+    else => are_within(values, most_residual)
   }
 }
 
@@ -102,17 +182,17 @@ spec fn BasisCurve.is_bounded(self, values: F64, least_squared_length: F64) -> B
 // What's known of the first three basis curves.
 spec fn is_bounded(basis: [BasisCurve], size: Int) -> Bool {
   fits(basis, size)
-    and 1 <= size <= 10_000
+    and 1 <= size <= most_points
     and basis.size <= 3
     and (if basis.size >= 1 {
       is_constant(basis[0].curve) and basis[0].is_bounded(1.0, 0.99 * F64(size))
     })
-    and (if basis.size >= 2 { basis[1].is_bounded(2.1, 0.2) })
+    and (if basis.size >= 2 { basis[1].is_bounded(most_line, least_line_squares) })
     and (every k, member in basis { is_tame_factor(member.factor, k) })
     and (if basis.size == 3 {
       values = basis[2].curve
-      basis[2].is_bounded(5.1e5, 0.039)
-        and basis[2].parts[1].abs() <= 2.35e5
+      basis[2].is_bounded(most_parabola, least_parabola_squares)
+        and basis[2].parts[1].abs() <= most_parabola_part
         and identical(basis[2].squared_length, sum_of_products(values, values, size))
     })
 }
@@ -151,7 +231,7 @@ proof fn raising_stays_bounded(
   claim is_newton(after) and adds_a_root(before, after, point)
   claim Factor { root, scale: largest }.is_tame(degree)
 
-  prove root.abs() <= 2.01
+  prove root.abs() <= most_scaled
 
   raising_one_degree(times, before, root, products, largest, after, degree)
   prove 4.0 * least_value(degree + 1) <= largest <= 4.1
@@ -176,7 +256,10 @@ proof fn peak_is_one(product: F64, largest: F64) {
 }
 
 proof fn root_is_zero(value: F64, time: F64, root: F64, largest: F64) {
-  require value.abs() <= 1.0, time.abs() <= 2.01, root.abs() <= 2.01, 1e-30 <= largest <= 4.1
+  require value.abs() <= 1.0,
+    time.abs() <= most_scaled,
+    root.abs() <= most_scaled,
+    1e-30 <= largest <= 4.1
   require value == 0.0 or time == root
 
   claim value * (time - root) / largest == 0.0
@@ -210,10 +293,10 @@ proof fn basis_stays_sound(basis: [BasisCurve], previous: [F64], newton: [F64], 
     }
 
     subtracting_constant(newton, basis[0], 1.0)
-    prove are_within(next.curve, 2.1)
+    prove are_within(next.curve, most_line)
     line_is_not_small(newton, basis[0])
-    squares_add_up(next.curve, size, 2.1, 0.48)
-    prove next.is_bounded(2.1, 0.2)
+    squares_add_up(next.curve, size, most_line, 0.48)
+    prove next.is_bounded(most_line, least_line_squares)
   } else {
     spec partly = without_part_along(newton, basis[0])
     prove identical(next.curve, without_part_along(partly, basis[1])) by {
@@ -226,38 +309,52 @@ proof fn basis_stays_sound(basis: [BasisCurve], previous: [F64], newton: [F64], 
 
     subtracting_constant(previous, basis[0], 1.0)
     subtracting_constant(newton, basis[0], 1.0)
-    subtracting(partly, basis[1], 2.1, 2.1, 0.2, 2.35e5)
-    prove are_within(next.curve, 5.1e5)
+    subtracting(partly, basis[1], most_line, most_line, least_line_squares, most_parabola_part)
+    prove are_within(next.curve, most_parabola)
     parabola_is_not_small(previous, newton, basis[0], basis[1])
-    squares_add_up(next.curve, size, 5.1e5, 0.2)
-    prove next.is_bounded(5.1e5, 0.039)
+    squares_add_up(next.curve, size, most_parabola, 0.2)
+    prove next.is_bounded(most_parabola, least_parabola_squares)
   }
 }
 
 proof fn parts_are_bounded(readings: [F64], basis: [BasisCurve]) {
-  require is_bounded(basis, readings.size), basis.size >= 1, are_within(readings, 600.0)
+  require is_bounded(basis, readings.size), basis.size >= 1, are_within(readings, most_residual)
 
   claim if basis.size >= 2 {
-    part_along(without_parts_along(readings, basis[..1]), basis[1]).abs() <= 1.5e8
+    part_along(without_parts_along(readings, basis[..1]), basis[1]).abs() <= most_line_multiple
   }
 
   claim if basis.size == 3 {
-    part_along(without_parts_along(readings, basis[..2]), basis[2]).abs() <= 2.6e16
+    part_along(without_parts_along(readings, basis[..2]), basis[2]).abs() <= most_parabola_multiple
   }
 
-  subtracting_constant(readings, basis[0], 600.0)
+  subtracting_constant(readings, basis[0], most_residual)
   if basis.size >= 2 {
     spec first = without_part_along(readings, basis[0])
-    subtracting(first, basis[1], 1300.0, 2.1, 0.2, 1.5e8)
+    subtracting(
+      first,
+      basis[1],
+      most_less_constant,
+      most_line,
+      least_line_squares,
+      most_line_multiple,
+    )
     if basis.size == 3 {
       spec second = without_part_along(first, basis[1])
 
       // A basis curve with a large value has a large length to divide by.
       if are_within(basis[2].curve, 300.0) {
-        subtracting(second, basis[2], 3.2e8, 300.0, 0.039, 2.6e16)
+        subtracting(
+          second,
+          basis[2],
+          most_less_line,
+          300.0,
+          least_parabola_squares,
+          most_parabola_multiple,
+        )
       } else {
-        squares_add_up(basis[2].curve, readings.size, 5.1e5, 300.0)
-        subtracting(second, basis[2], 3.2e8, 5.1e5, 8e4, 2.6e16)
+        squares_add_up(basis[2].curve, readings.size, most_parabola, 300.0)
+        subtracting(second, basis[2], most_less_line, most_parabola, 8e4, most_parabola_multiple)
       }
     }
   }
@@ -273,9 +370,9 @@ proof fn rough_fit_stays_bounded(rest: [F64], multiple: F64, newton: [F64], degr
 proof fn subtracting_constant(curve: [F64], constant: BasisCurve, values: F64) {
   spec size = curve.size
 
-  require 1 <= size <= 10_000, size == constant.curve.size
+  require 1 <= size <= most_points, size == constant.curve.size
   require is_constant(constant.curve), 0.99 * F64(size) <= constant.squared_length <= 1e20
-  require 1.0 <= values <= 600.0, are_within(curve, values)
+  require 1.0 <= values <= most_residual, are_within(curve, values)
 
   claim part_along(curve, constant).abs() <= 1.05 * values
   claim are_within(without_part_along(curve, constant), 2.09 * values)
@@ -296,7 +393,7 @@ proof fn subtracting_constant(curve: [F64], constant: BasisCurve, values: F64) {
 }
 
 proof fn mean_is_bounded(sum: F64, length: F64, size: F64, values: F64) {
-  require 1.0 <= size <= 1e4, 1.0 <= values <= 600.0, 0.99 * size <= length <= 1e20
+  require 1.0 <= size <= 1e4, 1.0 <= values <= most_residual, 0.99 * size <= length <= 1e20
   require sum.abs() <= size * 1.01 * (1.001 * values)
 
   claim (sum / length).abs() <= 1.05 * values
@@ -312,7 +409,7 @@ proof fn subtracting(
 ) {
   spec size = curve.size
 
-  require size <= 10_000, size == other.curve.size
+  require size <= most_points, size == other.curve.size
   require are_within(curve, values), other.is_bounded(other_values, length)
   require 1.0 <= values <= 4e8, 1.0 <= other_values <= 1e6
   require 0.01 <= length <= 1e5, 1.03e4 * (values * other_values) / length <= multiple
@@ -350,7 +447,7 @@ proof fn difference_is_bounded(x: F64, m: F64, y: F64, most_x: F64, most_m: F64,
 }
 
 proof fn products_add_up(a: [F64], b: [F64], n: Int, most: F64) {
-  require 0 <= n <= a.size == b.size, n <= 10_000, 0.9 <= most <= 1e15
+  require 0 <= n <= a.size == b.size, n <= most_points, 0.9 <= most <= 1e15
   require every i in 0..a.size { (a[i] * b[i]).abs() <= most }
 
   claim sum_of_products(a, b, n).abs() <= F64(n) * 1.01 * most
@@ -362,14 +459,14 @@ proof fn products_add_up(a: [F64], b: [F64], n: Int, most: F64) {
 }
 
 proof fn sum_grows_slowly(sum: F64, product: F64, n: Int, most: F64) {
-  require 1 <= n <= 10_000, 0.9 <= most <= 1e15
+  require 1 <= n <= most_points, 0.9 <= most <= 1e15
   require product.abs() <= most, sum.abs() <= F64(n - 1) * 1.01 * most
 
   claim (sum + product).abs() <= F64(n) * 1.01 * most
 }
 
 proof fn ones_add_up(ones: [F64], n: Int) {
-  require 0 <= n <= ones.size, n <= 10_000, every value in ones { value == 1.0 }
+  require 0 <= n <= ones.size, n <= most_points, every value in ones { value == 1.0 }
 
   claim 0.99 * F64(n) <= sum_of_products(ones, ones, n) <= 1.01 * F64(n)
 
@@ -378,7 +475,7 @@ proof fn ones_add_up(ones: [F64], n: Int) {
 
 // A sum of squares is about as large as any one of them, or larger.
 proof fn squares_add_up(values: [F64], n: Int, most: F64, least: F64) {
-  require 0 <= n <= values.size <= 10_000,
+  require 0 <= n <= values.size <= most_points,
     are_within(values, most),
     most <= 1e6,
     0.1 <= least <= 300.0
@@ -397,7 +494,7 @@ proof fn squares_add_up(values: [F64], n: Int, most: F64, least: F64) {
 }
 
 proof fn square_adds(sum: F64, value: F64, n: Int, least: F64) {
-  require 1 <= n <= 10_000,
+  require 1 <= n <= most_points,
     0.0 <= sum <= 1.1e12 * F64(n - 1),
     value.abs() <= 1e6,
     0.1 <= least <= 300.0

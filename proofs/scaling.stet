@@ -86,7 +86,7 @@ proof fn dividing_keeps_times_apart(window: [Sample], scaled: [F64], unit: F64) 
   claim distinct_times(window) >= times_apart(times, 1e-13 * largest)
 
   clear_times_are_distinct(window, times, largest, window.size)
-  prove every i in 0..times.size { scaled[i].abs() <= 2.01 } by {
+  prove every i in 0..times.size { scaled[i].abs() <= most_scaled } by {
     scaling_keeps_step(times[i], times[i], largest, unit)
   }
 
@@ -103,7 +103,7 @@ proof fn scaling_keeps_step(earlier: F64, later: F64, largest: F64, unit: F64) {
     unit <= largest <= 2.0 * unit,
     -largest <= earlier <= later <= largest
 
-  claim (later / unit).abs() <= 2.01
+  claim (later / unit).abs() <= most_scaled
   claim earlier / unit <= later / unit
   claim if later - earlier >= 1e-13 * largest { later / unit - earlier / unit >= least_step }
 
@@ -125,7 +125,7 @@ proof fn scaling_tames_values(window: [Sample], times: Scaled, values: Scaled) {
   require values.is_scaled_from(readings)
 
   claim if is_covered {
-    are_within(values.numbers, 2.01)
+    are_within(values.numbers, most_scaled)
       and -101 <= values.exponent <= times.exponent
       and 0 <= times.exponent <= 101
   }
@@ -134,13 +134,13 @@ proof fn scaling_tames_values(window: [Sample], times: Scaled, values: Scaled) {
     if is_covered
         and is_largest_magnitude(largest, readings)
         and values.exponent == largest.frexp().1 - 1 {
-      are_within(values.numbers, 2.01)
+      are_within(values.numbers, most_scaled)
         and -101 <= values.exponent <= times.exponent
         and 0 <= times.exponent <= 101
     }
   } by {
     exponents_are_in_order(largest, largest_time(window))
-    prove every i, reading in readings { values.numbers[i].abs() <= 2.01 } by {
+    prove every i, reading in readings { values.numbers[i].abs() <= most_scaled } by {
       scaled_is_small(reading, largest)
     }
   }
@@ -157,7 +157,7 @@ proof fn scaled_is_small(number: F64, largest: F64) {
 
   spec unit = F64(1).ldexp(largest.frexp().1 - 1)
 
-  claim (number / unit).abs() <= 2.01
+  claim (number / unit).abs() <= most_scaled
 
   unit_is_within_half(largest)
   if largest == 0.0 { prove unit == 0.5 } else { scaling_keeps_step(number, number, largest, unit) }
@@ -166,5 +166,5 @@ proof fn scaled_is_small(number: F64, largest: F64) {
 proof fn scaling_back_is_finite(rate: F64, exponent: Int) {
   require -10_000 <= exponent <= 10_000
 
-  claim if rate.abs() <= 2e59 and -400 <= exponent <= 0 { rate.ldexp(exponent).is_finite() }
+  claim if rate.abs() <= most_rate and -400 <= exponent <= 0 { rate.ldexp(exponent).is_finite() }
 }
