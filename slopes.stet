@@ -155,11 +155,7 @@ pub fn Smoother.advance_to(edit self, time: F64) -> List<Estimate> fails SampleE
     []
   }
 
-  proof kept_are_enough(self)
-  @now = time
-
-  // Only a time window moves on without a sample.
-  if @settings.reach is :timed(_) { @settings.trim(edit @window, @pending, @now) }
+  @set_time(time)
   estimates
 }
 

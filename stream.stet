@@ -4,6 +4,22 @@ part of slopes
 // Where the oldest pending sample is in the window. With none, that's just past its end.
 fn Smoother.oldest_pending(self) -> Size { @window.size() - @pending }
 
+// Moves the time on, once the estimates that it makes due have been given.
+fn Smoother.set_time(edit self, now: F64) {
+  proved require @now <= now
+  proved require if @settings.reach is :timed(span) {
+    every sample in @waiting() { not (now - sample.time > span.ahead) }
+  }
+
+  claim identical(self, Smoother { ..old self, window: @window, now })
+
+  proof kept_are_enough(self)
+  @now = now
+
+  // Only a time window moves on without a sample.
+  if @settings.reach is :timed(_) { @settings.trim(edit @window, @pending, @now) }
+}
+
 // Answers all the pending samples, and forgets every sample. The time stays as it is.
 fn Smoother.end_run(edit self) -> List<Estimate> {
   claim identical(answered(result), (old self).waiting())
