@@ -292,10 +292,12 @@ fn subtract_parts_along(edit curve: [F64], basis: [BasisCurve]) -> List<F64> {
     identical(part, part_along(without_parts_along(old curve, basis[..k]), basis[k]))
   }
 
-  var parts = List.filled(basis.size, 0.0)
-  for done, member in basis {
-    parts[done] = dot(curve, member.curve) / member.squared_length
-    subtract(edit curve, parts[done], member.curve)
+  var parts = List<F64>()
+  parts.reserve(basis.size)
+  for member in basis {
+    multiple = dot(curve, member.curve) / member.squared_length
+    subtract(edit curve, multiple, member.curve)
+    parts.push(multiple)
   }
 
   parts

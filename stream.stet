@@ -16,8 +16,8 @@ fn Smoother.set_time(edit self, now: F64) {
   proof kept_are_enough(self)
   @now = now
 
-  // Only a time window moves on without a sample.
-  if @settings.reach is :timed(_) { @settings.trim(edit @window, @pending, @now) }
+  // The time only moves a time window, and not while that's held by a pending sample.
+  if @settings.reach is :timed(_) and @pending == 0 { @settings.trim(edit @window, @pending, @now) }
 }
 
 // Answers all the pending samples, and forgets every sample. The time stays as it is.
