@@ -132,10 +132,16 @@ fn call_both(edit a: Smoother, edit b: Smoother, call: Call) -> (Answer, Answer)
   claim a.keeps_pace_with(b) and are_alike(result.0, result.1)
 
   match call {
-    :push(sample) => (
-      some(a.push(sample.time, sample.value)) catch _ { none },
-      some(b.push(sample.time, sample.value)) catch _ { none },
-    )
+    :push(sample) => {
+      spec (was_a, was_b) = (a, b)
+      of_a = some(a.push(sample.time, sample.value)) catch _ { none }
+      of_b = some(b.push(sample.time, sample.value)) catch _ { none }
+      proof if of_a is some(a_due) and of_b is some(b_due) {
+        slopes.pushing_keeps_pace(was_a, was_b, sample, a, a_due, b, b_due)
+      }
+
+      (of_a, of_b)
+    }
     :advance_to(time) =>
       (some(a.advance_to(time)) catch _ { none }, some(b.advance_to(time)) catch _ { none })
     :flush => (a.flush(), b.flush())
