@@ -1,23 +1,18 @@
-fn samples(points: [(F64, F64)]) -> List<Sample> {
-  points.map(((time, value)) => Sample { time, value })
-}
-
-fn is_near(found: F64?, expected: F64) -> Bool {
-  found is some(number) and number.is_near(expected, 1e-13 * expected.abs())
-}
+import ./tests/helpers { samples_at }
+import ./tests/near { is_relatively_near }
 
 test "an estimate describes the fit and its window" {
   // The best line is 1.5 + t, which misses the readings by 0.5, 1 and 0.5.
-  found = estimate_alone(samples([(0.0, 1.0), (1.0, 3.5), (2.0, 3.0)]), 2, 1)
+  found = estimate_alone(samples_at([(0.0, 1.0), (1.0, 3.5), (2.0, 3.0)]), 2, 1)
   expect found.time == 2.0 and found.raw == 3.0
-  expect is_near(found.value, 3.5) and is_near(found.slope, 1.0)
-  expect is_near(found.scatter, F64(1.5).sqrt())
+  expect is_relatively_near(found.value, 3.5, 1e-13) and is_relatively_near(found.slope, 1.0, 1e-13)
+  expect is_relatively_near(found.scatter, F64(1.5).sqrt(), 1e-13)
   expect (found.window_start, found.window_end, found.window_size) == (0.0, 2.0, 3)
 }
 
 test "a derivative is only given if the degree has it" {
   degree = each(0..4)
-  found = estimate_alone(samples([(0.0, 0.0), (1.0, 1.0), (3.0, 9.0), (4.0, 16.0)]), 1, degree)
+  found = estimate_alone(samples_at([(0.0, 0.0), (1.0, 1.0), (3.0, 9.0), (4.0, 16.0)]), 1, degree)
   expect (found.slope is not none) == (degree >= 1)
   expect (found.curvature is not none) == (degree >= 2)
   expect (found.scatter is not none) == (degree < 3)
@@ -25,18 +20,19 @@ test "a derivative is only given if the degree has it" {
 
 test "too few distinct times give the mean at that time, and no rates" {
   degree = each(2, 3, 9, Int.max_value())
-  found = estimate_alone(samples([(1.0, 1.0), (1.0, 3.0), (2.0, 10.0), (2.0, 12.0)]), 3, degree)
+  found = estimate_alone(samples_at([(1.0, 1.0), (1.0, 3.0), (2.0, 10.0), (2.0, 12.0)]), 3, degree)
   expect found.slope is none and found.curvature is none
-  expect is_near(found.value, 11.0) and is_near(found.scatter, F64(2).sqrt())
+  expect is_relatively_near(found.value, 11.0, 1e-13)
+    and is_relatively_near(found.scatter, F64(2).sqrt(), 1e-13)
 }
 
 test "a lone sample is returned as it is" {
-  found = estimate_alone(samples([(5.0, 0.1)]), 0, each(0..3))
+  found = estimate_alone(samples_at([(5.0, 0.1)]), 0, each(0..3))
   expect found.value == 0.1 and found.slope is none and found.scatter is none
 }
 
 test "the two zeros are one time" {
-  expect estimate_alone(samples([(-0.0, 1.0), (0.0, 2.0)]), 0, 1).slope is none
+  expect estimate_alone(samples_at([(-0.0, 1.0), (0.0, 2.0)]), 0, 1).slope is none
 }
 
 test "huge and tiny units cost no accuracy" {
@@ -46,15 +42,15 @@ test "huge and tiny units cost no accuracy" {
     2,
     2,
   )
-  expect is_near(found.value, 16.0 * unit)
-  expect is_near(found.slope, 8.0 * unit / tick)
-  expect is_near(found.curvature, 2.0 * unit / tick / tick)
+  expect is_relatively_near(found.value, 16.0 * unit, 1e-13)
+  expect is_relatively_near(found.slope, 8.0 * unit / tick, 1e-13)
+  expect is_relatively_near(found.curvature, 2.0 * unit / tick / tick, 1e-13)
 }
 
 test "samples may span the whole range of an F64" {
   size = each(F64.max_value(), 5e-324)
-  found = estimate_alone(samples([(-size, size), (0.0, 0.0), (size, -size)]), 1, 1)
-  expect found.value == 0.0 and is_near(found.slope, -1.0)
+  found = estimate_alone(samples_at([(-size, size), (0.0, 0.0), (size, -size)]), 1, 1)
+  expect found.value == 0.0 and is_relatively_near(found.slope, -1.0, 1e-13)
 }
 
 test "times that differ only in their last bit are enough for a slope" {
@@ -81,7 +77,7 @@ test "a degree far above those that are proved still gets its rates" {
 test "a fit passes through a tight burst of many zeros and a one" {
   (count, step) = (each(24..36), each(1e-11, 1e-12, 1e-13))
   burst = List.filled_by(count, i => (F64(i) * step, if i == 5 { 1.0 } else { 0.0 }))
-  window = samples(burst + [(1.0, 0.0), (2.0, 0.0), (3.0, 0.0), (4.0, 3.0)])
+  window = samples_at(burst + [(1.0, 0.0), (2.0, 0.0), (3.0, 0.0), (4.0, 3.0)])
   for at in 0..window.size {
     expect estimate_alone(window, at, window.size - 1).value.is_near(window[at].value, 1e-14)
   }
@@ -94,12 +90,12 @@ test "a fit passes through a tight burst of many zeros and a one" {
 }
 
 test "a slope too steep for an F64 is left out" {
-  found = estimate_alone(samples([(0.0, 0.0), (1e-300, 1e300)]), 1, 1)
-  expect found.slope is none and is_near(found.value, 1e300)
+  found = estimate_alone(samples_at([(0.0, 0.0), (1e-300, 1e300)]), 1, 1)
+  expect found.slope is none and is_relatively_near(found.value, 1e300, 1e-13)
 }
 
 test "no finite samples give a NaN" (points: List<(F64, F64)>, degree: u8) {
-  window = samples(points)
+  window = samples_at(points)
     .filter(sample => sample.time.is_finite() and sample.value.is_finite())
     .sorted_by(sample => sample.time)
 

@@ -1,5 +1,7 @@
 import big { Integer }
 import random
+import ./tests/helpers { each_second, samples_at }
+import ./tests/near { is_relatively_near }
 import ./tests/textbook { ratio, whole }
 
 // Fits all of these readings, which are a second apart, for the one at `at`.
@@ -9,8 +11,7 @@ fn Period.estimate_from(self, readings: [F64], at: Int, degree: Int) -> Estimate
     winding = @next_winding(winding, readings[i - 1], readings[i])
   }
 
-  window = List.filled_by(readings.size, i => Sample { time: F64(i), value: readings[i] })
-  @estimate_alone(window, at, degree, winding)
+  @estimate_alone(each_second(readings), at, degree, winding)
 }
 
 // With too few times for its degree, a fit passes through each moved reading.
@@ -19,44 +20,41 @@ fn moved(length: F64, readings: [F64]) -> List<F64> {
   List.filled_by(readings.size, at => period.estimate_from(readings, at, readings.size).value)
 }
 
-fn expect_near(found: [F64], expected: [F64]) {
-  expect found.size == expected.size
-  for i, number in expected { expect found[i].is_near(number, 1e-12 * number.abs()) }
+fn expect_moved(length: F64, readings: [F64], expected: [F64]) {
+  expect readings.size == expected.size
+  for i, found in moved(length, readings) { expect is_relatively_near(found, expected[i], 1e-12) }
 }
 
 test "a reading goes the short way round, from a first that's taken as it is" {
-  expect_near(moved(360.0, [350.0, 10.0, 170.0, -40.0]), [350.0, 370.0, 530.0, 680.0])
-  expect_near(moved(360.0, [-1000.0, 70.0, 3.0, 359.0]), [-1000.0, -1010.0, -1077.0, -1081.0])
+  expect_moved(360.0, [350.0, 10.0, 170.0, -40.0], [350.0, 370.0, 530.0, 680.0])
+  expect_moved(360.0, [-1000.0, 70.0, 3.0, 359.0], [-1000.0, -1010.0, -1077.0, -1081.0])
 }
 
 test "a step of half a period is upward, wherever it starts and however it's written" {
   (from, step) = (each(0.0, 90.0, 180.0, -180.0, 270.0, -540.0), each(180.0, -180.0, 540.0, -900.0))
-  expect_near(moved(360.0, [from, from + step]), [from, from + 180.0])
+  expect_moved(360.0, [from, from + step], [from, from + 180.0])
 }
 
 test "a step that's one bit short of half a period keeps its direction" {
   step = F64(180).nextafter(0.0) * each(1.0, -1.0)
-  expect_near(moved(360.0, [0.0, step]), [0.0, step])
+  expect_moved(360.0, [0.0, step], [0.0, step])
 }
 
 test "a wild reading doesn't upset those after it" {
   // These are 280, 72 and 0 more than a multiple of 360.
   (wild, nearest) = each((1e17, 280.0), (F64(9).ldexp(1003), 432.0), (F64(45).ldexp(900), 360.0))
-  expect_near(moved(360.0, [350.0, wild, 20.5]), [350.0, nearest, 380.5])
+  expect_moved(360.0, [350.0, wild, 20.5], [350.0, nearest, 380.5])
 }
 
 test "small readings keep their digits, on either side of zero" {
   found = Period.new(360.0).estimate_from([-2e-20, 1e-20, 4e-20], 1, 1)
-  expect_near([found.value, found.slope else 0.0], [1e-20, 3e-20])
+  expect is_relatively_near(found.value, 1e-20, 1e-12)
+  expect is_relatively_near(found.slope, 3e-20, 1e-12)
 }
 
 test "rates and scatter are the same however many turns have been made" {
   period = Period.new(360.0)
-  window = [(0.0, 359.7), (1.0, 359.9), (2.0, 0.2), (3.0, 0.3)].map(((time, value)) => Sample {
-    time,
-    value,
-  })
-
+  window = samples_at([(0.0, 359.7), (1.0, 359.9), (2.0, 0.2), (3.0, 0.3)])
   early = period.estimate_alone(window, 1, 2, Winding {})
   late = period.estimate_alone(window, 1, 2, Winding { turns: 1e12 })
   expect late == Estimate { ..early, value: late.value }
@@ -77,10 +75,11 @@ test "an enormous period gives its rates, and only a value that's too large is i
 test "a period may be the smallest F64, or the largest" {
   expect moved(5e-324, [7.0, -3.0, 1e300]) == [0.0, 0.0, 0.0]
   expect moved(5e-324, [7e-320, -3.0, 1e300]) == [7e-320, 7e-320, 7e-320]
-  expect_near(moved(F64.max_value(), [7.0, -3.0]), [7.0, -3.0])
+  expect_moved(F64.max_value(), [7.0, -3.0], [7.0, -3.0])
 }
 
-// The ticket's rule, in whole numbers of any size so that nothing is rounded.
+// Moves a reading by whole periods to be nearest the one before, and upward on a tie. It uses whole
+// numbers of any size, so that nothing is rounded.
 fn moved_exactly(period: Integer, before: Integer, reading: Integer) -> Integer {
   step = (reading.sub(before).div_rem_floor(period) else panic("a period isn't 0")).remainder
   before.add(if step.mul_int(2).compare(period) > 0 { step.sub(period) } else { step })

@@ -1,5 +1,6 @@
 // Smooths 600,000 samples whose windows are large but few, and checks the answers and the time.
 import slopes { Estimate, Sample, Smoother, TimeOptions }
+import ../tests/near { is_near }
 
 const count = 600_000
 const quarter_second = TimeOptions { back: 0.25, ahead: 0.25 }
@@ -9,10 +10,6 @@ const limit = 10s
 
 fn check_time(name: Str, began: MonotonicTime) {
   if Clock.monotonic() - began > limit { panic("{name} took over {limit}") }
-}
-
-fn is_near(found: F64?, expected: F64) -> Bool {
-  found is some(number) and number.is_near(expected, 1e-6)
 }
 
 fn check_each(name: Str, estimates: [Estimate], is_right: fn(Int, Estimate) -> Bool) {
@@ -33,7 +30,7 @@ fn stuck_clock() {
   estimates = smoother.push(6.0, 0.0)
   check_time("a stuck clock", began)
   check_each("a stuck clock", estimates, (_, found) => {
-    is_near(found.value, 2.0) and found.slope is none and found.window_size == count
+    is_near(found.value, 2.0, 1e-6) and found.slope is none and found.window_size == count
   })
 }
 
@@ -48,9 +45,9 @@ fn whole_seconds() {
   check_time("whole seconds", began)
   check_each("whole seconds", estimates, (i, found) => {
     (first, last) = (max(i / 1000 - 5, 0), min(i / 1000 + 5, 599))
-    is_near(found.value, 3.0 * F64(i / 1000))
-      and is_near(found.slope, 3.0)
-      and is_near(found.curvature, 0.0)
+    is_near(found.value, 3.0 * F64(i / 1000), 1e-6)
+      and is_near(found.slope, 3.0, 1e-6)
+      and is_near(found.curvature, 0.0, 1e-6)
       and (found.window_start, found.window_end) == (F64(first), F64(last))
       and found.window_size == 1000 * (last - first + 1)
   })
@@ -69,8 +66,8 @@ fn bursts() {
   check_time("bursts", began)
   check_each("bursts", estimates, (i, found) => {
     found.value.is_near(time_in_burst(i).powi(2), 1e-12)
-      and is_near(found.slope, 2.0 * time_in_burst(i))
-      and is_near(found.curvature, 2.0)
+      and is_near(found.slope, 2.0 * time_in_burst(i), 1e-6)
+      and is_near(found.curvature, 2.0, 1e-6)
       and found.window_size == 10_000
   })
 }
@@ -87,7 +84,7 @@ fn wrapping_bursts() {
   estimates.append(smoother.flush())
   check_time("bursts that wrap", began)
   check_each("bursts that wrap", estimates, (i, found) => {
-    is_near(found.value, 0.36 * F64(i)) and is_near(found.slope, 36_000.0)
+    is_near(found.value, 0.36 * F64(i), 1e-6) and is_near(found.slope, 36_000.0, 1e-6)
   })
 }
 

@@ -82,13 +82,14 @@ test "a series is smoothed as if its parts between gaps had been smoothed apart"
   delay: Small,
 ) {
   options = Options { window: 5, delay: :samples(delay), max_step: 4.0 }
-  first = series(0.0, before)
-  second = series(F64(before.sum(point => point.0)) + 4.5, after)
+  first = samples_by_steps(0.0, before)
+  second = samples_by_steps(F64(before.sum(point => point.0)) + 4.5, after)
   expect slopes.smooth(first + second, options)
     == slopes.smooth(first, options) + slopes.smooth(second, options)
 }
 
-fn series(start: F64, points: [(Small, i16)]) -> List<Sample> {
+// Each point is a step on from the time before, and a reading.
+fn samples_by_steps(start: F64, points: [(Small, i16)]) -> List<Sample> {
   var time = start
   points.map(((step, value)) => {
     time += F64(step)

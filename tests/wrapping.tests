@@ -1,11 +1,8 @@
 // Readings that wrap around, through the calls that a user has.
 import random
 import slopes { Estimate, Options, OptionsError, Sample, Smoother, TimeOptions, TimeOptionsError }
-
-// A sample for each reading, a second apart.
-fn series(readings: [F64]) -> List<Sample> {
-  List.filled_by(readings.size, i => Sample { time: F64(i), value: readings[i] })
-}
+import ./helpers { each_second }
+import ./near { is_near }
 
 fn rounded(number: F64?) -> F64? { number.map(known => known.round_to(9)) }
 
@@ -15,7 +12,7 @@ fn lines_of(estimates: [Estimate]) -> List<(F64, F64, F64?)> {
 }
 
 test "a heading keeps counting up through north" {
-  samples = series([340.0, 350.0, 0.0, 10.0, 20.0])
+  samples = each_second([340.0, 350.0, 0.0, 10.0, 20.0])
   estimates = slopes.smooth(samples, Options { window: 5, delay: :centered, period: 360.0 })
   expect estimates.map(found => found.value.round_to(9)) == [340.0, 350.0, 360.0, 370.0, 380.0]
   expect estimates.map(found => found.raw) == [340.0, 350.0, 0.0, 10.0, 20.0]
@@ -25,7 +22,7 @@ test "a heading keeps counting up through north" {
 
 test "a heading keeps counting down through north, in a time window" {
   options = TimeOptions { back: 1.0, ahead: 1.0, degree: 1, period: 360.0 }
-  estimates = slopes.smooth_timed(series([10.0, 0.0, 350.0, 340.0]), options)
+  estimates = slopes.smooth_timed(each_second([10.0, 0.0, 350.0, 340.0]), options)
   expect estimates.map(found => found.value.round_to(9)) == [10.0, 0.0, -10.0, -20.0]
   expect estimates.all(found => rounded(found.slope) == -10.0)
 }
@@ -91,7 +88,7 @@ test "a refused sample isn't the reading before the next" {
 
 test "a \"no data\" code at the start doesn't ruin the later headings" {
   options = Options { window: 3, delay: :immediate, degree: 1, period: 360.0 }
-  expect lines_of(slopes.smooth(series([9.97e36, 11.0, 12.0, 13.0, 14.0, 15.0]), options)) == [
+  expect lines_of(slopes.smooth(each_second([9.97e36, 11.0, 12.0, 13.0, 14.0, 15.0]), options)) == [
     (9.97e36, 136.0, none),
     (11.0, 11.0, some(-125.0)),
     (12.0, -9.0, some(-62.0)),
@@ -157,12 +154,12 @@ test "a huge period doesn't lose a subnormal reading" {
 
 test "a huge period doesn't spoil the tiny curvature of readings that span most of an F64" {
   readings = [-9e307, -4e307, 1e307, 5e307, 9e307, 1.4e308]
-  samples = series(readings).map(sample => Sample { ..sample, time: sample.time * 1e303 })
+  samples = each_second(readings).map(sample => Sample { ..sample, time: sample.time * 1e303 })
   options = Options { window: 6, delay: :immediate }
   plain = slopes.smooth(samples, options)[5].curvature
   wrapping = slopes.smooth(samples, Options { ..options, period: 1.3e308 })[5].curvature
   expect plain is not none
-  expect_within(wrapping, plain, 1e-312)
+  expect is_near(wrapping, plain, 1e-312)
 }
 
 const second_each_way = TimeOptions { back: 1.0, ahead: 1.0, degree: 1, period: 360.0 }
@@ -209,7 +206,7 @@ test "a dropout can reverse the slope, unless max_step makes it a gap" {
 }
 
 test "a shared fit gives its rates, though turns of an enormous period overflow" {
-  samples = series([0.0, 4e307, 8e307, 2e307, 6e307, 0.0, 4e307])
+  samples = each_second([0.0, 4e307, 8e307, 2e307, 6e307, 0.0, 4e307])
   options = TimeOptions { back: 10.0, ahead: 10.0, degree: 1, period: 1e308 }
   estimates = slopes.smooth_timed(samples, options)
   expect estimates.all(found => found.slope is some(slope) and slope.is_near(4e307, 1e295))
@@ -249,17 +246,12 @@ fn Choices.smoother(self, period: F64?) -> Smoother {
   }
 }
 
-// The ticket's rule, a period at a time.
+// Moves a reading a period at a time, until it's nearest the one before, and upward on a tie.
 fn move_near(before: F64, reading: F64, period: F64) -> F64 {
   var moved = reading
   while moved - before > period / 2.0 { moved -= period }
   while moved - before <= -period / 2.0 { moved += period }
   moved
-}
-
-fn is_near(found: F64?, expected: F64?) -> Bool {
-  number = expected else return found is none
-  found is some(known) and known.is_near(number, 1e-9)
 }
 
 test "a period gives what moving the readings by hand does, from the same windows and calls" (
@@ -305,8 +297,9 @@ test "a period gives what moving the readings by hand does, from the same window
       Estimate { raw, value, slope, curvature, scatter, .. } = estimate
       expect estimate == Estimate { ..expected[i], raw, value, slope, curvature, scatter }
       expect raw == unanswered.remove(0)
-      expect is_near(value, expected[i].value) and is_near(scatter, expected[i].scatter)
-      expect is_near(slope, expected[i].slope) and is_near(curvature, expected[i].curvature)
+      expect is_near(value, expected[i].value, 1e-9) and is_near(scatter, expected[i].scatter, 1e-9)
+      expect is_near(slope, expected[i].slope, 1e-9)
+        and is_near(curvature, expected[i].curvature, 1e-9)
     }
   }
 }
@@ -329,11 +322,6 @@ fn draw_unmoved(edit rng: random.Rng, period: F64) -> List<F64> {
   readings
 }
 
-fn expect_within(found: F64?, expected: F64?, tolerance: F64) {
-  expect (found is none) == (expected is none)
-  if found is some(a) and expected is some(b) { expect a == b or a.is_near(b, tolerance + 5e-324) }
-}
-
 test "if no reading has to be moved, a period of any size changes no answer" (
   seed: u32,
   degree: Small,
@@ -343,7 +331,7 @@ test "if no reading has to be moved, a period of any size changes no answer" (
   for least_exponent in [-1000, 900, 1022] {
     period = (1.0 + rng.float()).ldexp(rng.between(least_exponent, 1023))
     tick = F64(1).ldexp(if rng.chance(0.5) { 0 } else { rng.between(-1010, 1010) })
-    samples = series(draw_unmoved(edit rng, period))
+    samples = each_second(draw_unmoved(edit rng, period))
       .map(sample => Sample { ..sample, time: sample.time * tick })
 
     window = degree + 1 + spare / 2
@@ -358,10 +346,15 @@ test "if no reading has to be moved, a period of any size changes no answer" (
 
       // A small value has to keep its own digits, as far as README.md's limit.
       own = 1e-12 * plain.raw.abs() + 1e-12 * (plain.scatter else 0.0) + 1e-28 * largest
-      expect_within(wrapping[i].value, plain.value, own)
-      expect_within(wrapping[i].scatter, plain.scatter, 1e-13 * largest)
-      expect_within(wrapping[i].slope, plain.slope, 1e-13 * largest / tick)
-      expect_within(wrapping[i].curvature, plain.curvature, 1e-13 * largest / tick / tick)
+      for (found, expected, tolerance) in [
+        (some(wrapping[i].value), some(plain.value), own),
+        (wrapping[i].scatter, plain.scatter, 1e-13 * largest),
+        (wrapping[i].slope, plain.slope, 1e-13 * largest / tick),
+        (wrapping[i].curvature, plain.curvature, 1e-13 * largest / tick / tick),
+      ] {
+        // Both may be infinite, and a subnormal may round by its last bit.
+        expect found == expected or is_near(found, expected, tolerance + 5e-324)
+      }
     }
   }
 }
