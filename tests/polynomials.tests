@@ -2,9 +2,8 @@
 // brings a new polynomial, so a fit that spanned one would get the wrong numbers too.
 import random
 import slopes { Estimate, Options, Sample, Smoother, TimeOptions }
+import ./helpers { Small }
 import ./textbook { differentiate, evaluate, exact_filter, powers_of, ratio, total, whole }
-
-type Small = Int where 0 <= it <= 5
 
 // The unit of time, and what the clock says at first.
 table Timing   | tick: F64 | epoch: F64 {

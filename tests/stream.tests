@@ -3,11 +3,7 @@
 import random
 import ../slopes { Delay, Estimate, Options, Sample, Smoother }
 import ../fit
-
-type Small = Int where 0 <= it <= 4
-
-// A sample comes, or the time is told, this much later than the time before.
-type Step = sample(Small) | tell(Small) | late_sample | bad_value | flush | gap
+import ./helpers { Choices, Small, Step }
 
 // Each sample since the last gap is kept, and so is the count of those that have been answered.
 data Model { window: Int, delay: Int, degree: Int, run: List<Sample> = [], answered: Int = 0 }
@@ -37,20 +33,14 @@ fn Model.end_run_before(edit self, time: F64, max_step: F64?) -> List<Estimate> 
   if is_over { @end_run() } else { [] }
 }
 
-test "a Smoother agrees with the model" (
-  steps: List<Step>,
-  degree: Small,
-  delay: Small,
-  spare: Small,
-  has_max_step: Bool,
-) {
-  window = max(degree, delay) + 1 + spare
+test "a Smoother agrees with the model" (steps: List<Step>, choices: Choices, has_max_step: Bool) {
   max_step = if has_max_step { some(3.0) } else { none }
-  var smoother = Smoother.new(Options { window, degree, delay: :samples(delay), max_step })
-  var model = Model { window, delay, degree }, time = 0.0
+  (options, delay) = (choices.counted(max_step), choices.ahead)
+  var smoother = Smoother.new(options)
+  var model = Model { window: options.window, delay, degree: choices.degree }, time = 0.0
   for i, step in steps {
     match step {
-      :sample(later) => {
+      :sample(later, _) => {
         time += F64(later)
         sample = Sample { time, value: F64(i * i % 17) }
         released = model.end_run_before(time, max_step)
@@ -62,7 +52,10 @@ test "a Smoother agrees with the model" (
         expect smoother.advance_to(time) == model.end_run_before(time, max_step)
         expect smoother.push(time - 0.5, 0.0) fails :out_of_order
       }
-      :late_sample => if not model.run.is_empty() {
+      :tell_past => if not model.run.is_empty() {
+        expect smoother.advance_to(time - 0.5).is_empty()
+      }
+      :late_sample(_) => if not model.run.is_empty() {
         expect smoother.push(time - 0.5, 0.0) fails :out_of_order
       }
       :bad_value => expect smoother.push(time + 9.0, F64.nan()) fails :value_not_finite
@@ -81,7 +74,7 @@ test "a series is smoothed as if its parts between gaps had been smoothed apart"
   after: List<(Small, i16)>,
   delay: Small,
 ) {
-  options = Options { window: 5, delay: :samples(delay), max_step: 4.0 }
+  options = Options { window: max(5, delay + 1), delay: :samples(delay), max_step: 4.0 }
   first = samples_by_steps(0.0, before)
   second = samples_by_steps(F64(before.sum(point => point.0)) + 4.5, after)
   expect slopes.smooth(first + second, options)

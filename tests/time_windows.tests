@@ -1,11 +1,7 @@
 // Compares a time window with a model that keeps every sample, and follows the rules word for word.
 import ../slopes { Estimate, Options, Sample, Smoother, TimeOptions }
 import ../fit
-
-type Small = Int where 0 <= it <= 5
-
-// A sample comes, or the time is told, this many ticks later than the time before.
-type Step = sample(Small) | tell(Small) | tell_past | late_sample | bad_value | flush | gap
+import ./helpers { Choices, Small, Step }
 
 // With tenths, differences of times fall on either side of a length by rounding.
 table Unit | tick: F64 {
@@ -13,17 +9,9 @@ table Unit | tick: F64 {
   tenths   | 0.1
 }
 
-data Choices { back: Small, ahead: Small, least: Small, degree: Small, max_step: Small, unit: Unit }
-
-// A `least` or a `max_step` of 0 is left out.
-fn Choices.options(self) -> TimeOptions {
-  TimeOptions {
-    back: F64(@back) * @unit.tick,
-    ahead: F64(@ahead) * @unit.tick,
-    least: if @least > 0 { @least } else { none },
-    degree: @degree,
-    max_step: if @max_step > 0 { F64(@max_step) * @unit.tick } else { none },
-  }
+// Options whose lengths are whole ticks. A `max_step` of 0 is left out.
+fn Unit.options(self, choices: Choices, max_step: Small) -> TimeOptions {
+  choices.timed(if max_step > 0 { F64(max_step) * @tick } else { none }, @tick)
 }
 
 // Each sample since the last gap is kept, and so is the count of those that have been answered.
@@ -75,24 +63,30 @@ fn Model.push(edit self, sample: Sample) -> List<Estimate> {
   if @options.ahead == 0.0 { due + @flush() } else { due }
 }
 
-test "a time window agrees with the model" (steps: List<Step>, choices: Choices) {
-  var smoother = Smoother.timed(choices.options()), model = Model { options: choices.options() }
+test "a time window agrees with the model" (
+  steps: List<Step>,
+  choices: Choices,
+  max_step: Small,
+  unit: Unit,
+) {
+  options = unit.options(choices, max_step)
+  var smoother = Smoother.timed(options), model = Model { options }
   var ticks = -7, has_time = false
   for i, step in steps {
-    if step is :sample(later) | :tell(later) {
+    if step is :sample(later, _) | :tell(later) {
       ticks += later
       has_time = true
     }
 
-    time = F64(ticks) * choices.unit.tick
+    time = F64(ticks) * unit.tick
     match step {
-      :sample(_) => {
+      :sample(_, _) => {
         sample = Sample { time, value: F64(i * i % 17) }
         expect smoother.push(sample.time, sample.value) == model.push(sample)
       }
       :tell(_) => expect smoother.advance_to(time) == model.tell(time)
       :tell_past => if has_time { expect smoother.advance_to(time - 0.05).is_empty() }
-      :late_sample => if has_time { expect smoother.push(time - 0.05, 0.0) fails :out_of_order }
+      :late_sample(_) => if has_time { expect smoother.push(time - 0.05, 0.0) fails :out_of_order }
       :bad_value => expect smoother.push(time + 9.0, F64.nan()) fails :value_not_finite
       :flush => expect smoother.flush() == model.flush()
       :gap => {
@@ -111,25 +105,30 @@ test "a time window agrees with the model" (steps: List<Step>, choices: Choices)
 test "a series gets what adding each sample and then flushing gives" (
   steps: List<Small>,
   choices: Choices,
+  max_step: Small,
+  unit: Unit,
 ) {
-  var model = Model { options: choices.options() }, expected = List<Estimate>()
+  options = unit.options(choices, max_step)
+  var model = Model { options }, expected = List<Estimate>()
   var samples = List<Sample>(), ticks = 0
   for i, later in steps {
     ticks += later
-    sample = Sample { time: F64(ticks) * choices.unit.tick, value: F64(i * i % 17) }
+    sample = Sample { time: F64(ticks) * unit.tick, value: F64(i * i % 17) }
     samples.push(sample)
     expected.append(model.push(sample))
   }
 
-  expect slopes.smooth_timed(samples, choices.options()) == expected + model.flush()
+  expect slopes.smooth_timed(samples, options) == expected + model.flush()
 }
 
 test "telling the time never changes an estimate, in either kind of window" (
   steps: List<Step>,
   choices: Choices,
+  max_step: Small,
+  unit: Unit,
   is_counted: Bool,
 ) {
-  options = choices.options()
+  options = unit.options(choices, max_step)
   var told = if is_counted {
     Smoother.new(Options { window: 6, delay: :samples(choices.ahead), max_step: options.max_step })
   } else {
@@ -138,10 +137,10 @@ test "telling the time never changes an estimate, in either kind of window" (
 
   var untold = copy told, early = List<Estimate>(), late = List<Estimate>(), ticks = 0
   for i, step in steps {
-    if step is :sample(later) | :tell(later) { ticks += later }
-    time = F64(ticks) * choices.unit.tick
+    if step is :sample(later, _) | :tell(later) { ticks += later }
+    time = F64(ticks) * unit.tick
     match step {
-      :sample(_) => {
+      :sample(_, _) => {
         early.append(told.push(time, F64(i * i % 17)))
         late.append(untold.push(time, F64(i * i % 17)))
       }
@@ -155,7 +154,7 @@ test "telling the time never changes an estimate, in either kind of window" (
       }
       :tell(_) => early.append(told.advance_to(time))
       :tell_past => early.append(told.advance_to(time - 1.0))
-      :late_sample | :bad_value => {}
+      :late_sample(_) | :bad_value => {}
     }
 
     expect early.size >= late.size

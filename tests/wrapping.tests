@@ -1,7 +1,7 @@
 // Readings that wrap around, through the calls that a user has.
 import random
 import slopes { Estimate, Options, OptionsError, Sample, Smoother, TimeOptions, TimeOptionsError }
-import ./helpers { each_second }
+import ./helpers { Choices, Small, Step, each_second }
 import ./near { is_near }
 
 fn rounded(number: F64?) -> F64? { number.map(known => known.round_to(9)) }
@@ -228,21 +228,11 @@ test "a period must be finite and greater than 0" {
   expect "{TimeOptionsError.invalid_period}" == message
 }
 
-type Small = Int where 0 <= it <= 4
-
-// A sample comes, or the time is told, this much later than the time before.
-type Step = sample(Small, i8) | tell(Small) | late_sample(i8) | flush | gap
-
-data Choices { is_counted: Bool, back: Small, ahead: Small, degree: Small, has_max_step: Bool }
-
-fn Choices.smoother(self, period: F64?) -> Smoother {
-  max_step = if @has_max_step { some(3.0) } else { none }
-  if @is_counted {
-    window = max(@degree, @ahead) + 1 + @back
-    Smoother.new(Options { window, delay: :samples(@ahead), degree: @degree, max_step, period })
+fn smoother_for(choices: Choices, is_counted: Bool, max_step: F64?, period: F64?) -> Smoother {
+  if is_counted {
+    Smoother.new(Options { ..choices.counted(max_step), period })
   } else {
-    (back, ahead) = (F64(@back), F64(@ahead))
-    Smoother.timed(TimeOptions { back, ahead, degree: @degree, max_step, period })
+    Smoother.timed(TimeOptions { ..choices.timed(max_step), period })
   }
 }
 
@@ -257,10 +247,14 @@ fn move_near(before: F64, reading: F64, period: F64) -> F64 {
 test "a period gives what moving the readings by hand does, from the same windows and calls" (
   steps: List<Step>,
   choices: Choices,
+  is_counted: Bool,
+  has_max_step: Bool,
   size: Small,
 ) {
-  period = [1.0, 2.0, 7.5, 24.0, 360.0][size]
-  var wrapping = choices.smoother(period), plain = choices.smoother(none)
+  period = [1.0, 2.0, 7.5, 24.0, 360.0, 100.0][size]
+  max_step = if has_max_step { some(3.0) } else { none }
+  var wrapping = smoother_for(choices, is_counted, max_step, period)
+  var plain = smoother_for(choices, is_counted, max_step, none)
   var time = 0.0, unanswered = List<F64>()
   var last: Sample? = none  // The latest since a declared gap, as it was moved.
   for step in steps + [Step.flush] {
@@ -269,7 +263,7 @@ test "a period gives what moving the readings by hand does, from the same window
       :sample(_, number) => {
         reading = F64(number) * 1.5
         var moved = reading
-        if last is some(before) and not (choices.has_max_step and time - before.time > 3.0) {
+        if last is some(before) and not (has_max_step and time - before.time > 3.0) {
           moved = move_near(before.value, reading, period)
         }
 
@@ -278,6 +272,14 @@ test "a period gives what moving the readings by hand does, from the same window
         (wrapping.push(time, reading), plain.push(time, moved))
       }
       :tell(_) => (wrapping.advance_to(time), plain.advance_to(time))
+      :tell_past => {
+        if last is none { continue }
+        (wrapping.advance_to(time - 0.5), plain.advance_to(time - 0.5))
+      }
+      :bad_value => {
+        expect wrapping.push(time + 9.0, F64.nan()) fails :value_not_finite
+        continue
+      }
       :late_sample(number) => {
         if last is not none {
           expect wrapping.push(time - 0.5, F64(number)) fails :out_of_order
