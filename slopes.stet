@@ -21,7 +21,7 @@ pub type Estimate = fit.Estimate
 pub type Smoother {
   settings: Settings,
   // The latest samples since the last gap, oldest first, as far back as an estimate may need them.
-  window: Window = Window.new(),
+  internal readonly window: Window = Window.new(),
   // How many of the latest samples are still waiting for their estimates.
   pub readonly pending: Size = 0,
   // The latest time that a sample has had or that has been told. No sample may be earlier.

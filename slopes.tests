@@ -1,23 +1,9 @@
-fn times_of(estimates: [Estimate]) -> List<F64> { estimates.map(estimate => estimate.time) }
-
-fn windows_of(estimates: [Estimate]) -> List<(F64, F64)> {
-  estimates.map(estimate => (estimate.window_start, estimate.window_end))
-}
-
-fn slopes_of(estimates: [Estimate]) -> List<F64?> {
-  estimates.map(estimate => estimate.slope.map(slope => slope.round_to(9)))
-}
+// Examples of counted windows. Time windows are in tests/time_windows.tests.
+import ./tests/helpers { feed, slopes_of, times_of, windows_of }
 
 // A Smoother has no `==`, because of the field that only claims use. These are all of the others.
 fn Smoother.state(self) -> (Settings, List<Sample>, Int, F64, Winding) {
   (@settings, copy @window.samples(), @pending, @now, @winding)
-}
-
-// Pushes a reading of the parabola t * t at each time.
-fn Smoother.feed(edit self, times: [F64]) -> List<Estimate> {
-  var estimates = List<Estimate>()
-  for time in times { estimates.append(@push(time, time * time)) }
-  estimates
 }
 
 test "an estimate comes as many samples late as was asked for" {
@@ -31,7 +17,8 @@ test "an estimate comes as many samples late as was asked for" {
 
 test "the window grows to its size and then moves, and a flush uses the last one" {
   var smoother = Smoother.new(Options { window: 3, delay: :centered })
-  expect windows_of(smoother.feed([1.0, 2.0, 4.0, 8.0])) == [(1.0, 2.0), (1.0, 4.0), (2.0, 8.0)]
+  expect windows_of(feed(edit smoother, [1.0, 2.0, 4.0, 8.0]))
+    == [(1.0, 2.0), (1.0, 4.0), (2.0, 8.0)]
   last = smoother.flush()
   expect times_of(last) == [8.0] and windows_of(last) == [(2.0, 8.0)]
   expect smoother.flush().is_empty()
@@ -40,27 +27,27 @@ test "the window grows to its size and then moves, and a flush uses the last one
 test "slopes begin once there are enough distinct times" {
   var smoother = Smoother.new(Options { window: 5, delay: :immediate })
   slopes =
-    smoother.feed([1.0, 2.0, 2.0, 4.0, 7.0]).map(found => found.slope.map(x => x.round_to(9)))
+    feed(edit smoother, [1.0, 2.0, 2.0, 4.0, 7.0]).map(found => found.slope.map(x => x.round_to(9)))
   expect slopes == [none, none, none, some(8.0), some(14.0)]
 }
 
 test "slopes stop while the clock is stuck" {
   var smoother = Smoother.new(Options { window: 3, degree: 1, delay: :immediate })
-  has_slope = smoother.feed([1.0, 2.0, 2.0, 2.0, 3.0]).map(found => found.slope is not none)
+  has_slope = feed(edit smoother, [1.0, 2.0, 2.0, 2.0, 3.0]).map(found => found.slope is not none)
   expect has_slope == [false, true, true, false, true]
 }
 
 test "samples may follow a flush, and none is answered twice" {
   var smoother = Smoother.new(Options { window: 5, delay: :centered })
-  expect smoother.feed([1.0, 2.0]).is_empty()
+  expect feed(edit smoother, [1.0, 2.0]).is_empty()
   expect times_of(smoother.flush()) == [1.0, 2.0]
-  later = smoother.feed([3.0, 4.0, 5.0])
+  later = feed(edit smoother, [3.0, 4.0, 5.0])
   expect times_of(later) == [3.0] and windows_of(later) == [(1.0, 5.0)]
 }
 
 test "a refused sample changes nothing" {
   var smoother = Smoother.new(Options { window: 3, delay: :centered })
-  _ = smoother.feed([1.0, 2.0, 3.0])
+  _ = feed(edit smoother, [1.0, 2.0, 3.0])
   before = copy smoother
   bad = each(F64.nan(), F64.infinity(), -F64.infinity())
   expect smoother.push(bad, 0.0) fails :time_not_finite
@@ -81,27 +68,27 @@ test "options that couldn't work are refused" {
 test "a window may hold one sample, or as many as there will ever be" {
   var smoother =
     Smoother.new(Options { window: each(1, Int.max_value()), degree: 0, delay: :centered })
-  expect times_of(smoother.feed([1.0, 2.0]) + smoother.flush()) == [1.0, 2.0]
+  expect times_of(feed(edit smoother, [1.0, 2.0]) + smoother.flush()) == [1.0, 2.0]
 }
 
 test "a declared gap releases what's pending, and no fit spans it" {
   var smoother = Smoother.new(Options { window: 5, delay: :centered })
-  expect windows_of(smoother.feed([1.0, 2.0, 3.0])) == [(1.0, 3.0)]
+  expect windows_of(feed(edit smoother, [1.0, 2.0, 3.0])) == [(1.0, 3.0)]
   expect windows_of(smoother.declare_gap()) == [(1.0, 3.0), (1.0, 3.0)]
   expect smoother.declare_gap().is_empty()
-  expect windows_of(smoother.feed([4.0, 5.0, 6.0])) == [(4.0, 6.0)]
+  expect windows_of(feed(edit smoother, [4.0, 5.0, 6.0])) == [(4.0, 6.0)]
 }
 
 test "the clock may start again after a declared gap" {
   var smoother = Smoother.new(Options { window: 3, delay: :immediate })
-  _ = smoother.feed([8.0, 9.0]) + smoother.declare_gap()
-  expect windows_of(smoother.feed([0.0])) == [(0.0, 0.0)]
+  _ = feed(edit smoother, [8.0, 9.0]) + smoother.declare_gap()
+  expect windows_of(feed(edit smoother, [0.0])) == [(0.0, 0.0)]
 }
 
 test "a step is a gap only if it's longer than max_step" {
   var smoother = Smoother.new(Options { window: 5, delay: :centered, max_step: 2.0 })
-  expect times_of(smoother.feed([0.0, 2.0, 4.0])) == [0.0]
-  released = smoother.feed([6.5])
+  expect times_of(feed(edit smoother, [0.0, 2.0, 4.0])) == [0.0]
+  released = feed(edit smoother, [6.5])
   expect times_of(released) == [2.0, 4.0] and windows_of(released) == [(0.0, 4.0), (0.0, 4.0)]
   expect windows_of(smoother.flush()) == [(6.5, 6.5)]
 }
@@ -114,9 +101,9 @@ test "a step too long for an F64 is still a gap" {
 
 test "a refused sample doesn't open a gap, and so loses no estimates" {
   var smoother = Smoother.new(Options { window: 3, delay: :centered, max_step: 2.0 })
-  _ = smoother.feed([1.0, 2.0])
+  _ = feed(edit smoother, [1.0, 2.0])
   expect smoother.push(100.0, F64.nan()) fails :value_not_finite
-  expect windows_of(smoother.feed([3.0])) == [(1.0, 3.0)]
+  expect windows_of(feed(edit smoother, [3.0])) == [(1.0, 3.0)]
 }
 
 test "max_step must be positive" {
@@ -156,7 +143,7 @@ test "a series with a bad sample is refused, with its place" {
 test "a degree that no window could reach gives no slope" {
   options = Options { window: Int.max_value(), degree: Int.max_value() - 1, delay: :immediate }
   var smoother = Smoother.new(options)
-  expect smoother.feed([1.0, 2.0, 3.0]).all(found => found.slope is none)
+  expect feed(edit smoother, [1.0, 2.0, 3.0]).all(found => found.slope is none)
 }
 
 test "a polynomial is reproduced in a burst, though a reading long after it is enormous" {
@@ -173,35 +160,35 @@ test "a polynomial is reproduced in a burst, though a reading long after it is e
 
 test "telling the time releases a counted window once a gap is certain" {
   var smoother = Smoother.new(Options { window: 5, delay: :centered, max_step: 2.0 })
-  _ = smoother.feed([0.0, 1.0, 2.0])
+  _ = feed(edit smoother, [0.0, 1.0, 2.0])
   expect smoother.advance_to(4.0).is_empty() and smoother.pending == 2
   released = smoother.advance_to(4.5)
   expect times_of(released) == [1.0, 2.0] and slopes_of(released) == [some(2.0), some(4.0)]
   expect smoother.push(4.25, 1.0) fails :out_of_order
-  expect windows_of(smoother.feed([4.5]) + smoother.flush()) == [(4.5, 4.5)]
+  expect windows_of(feed(edit smoother, [4.5]) + smoother.flush()) == [(4.5, 4.5)]
 }
 
 test "with no max_step, a counted window goes on waiting whatever the time" {
   var smoother = Smoother.new(Options { window: 5, delay: :centered })
-  _ = smoother.feed([0.0, 1.0, 2.0])
+  _ = feed(edit smoother, [0.0, 1.0, 2.0])
   expect smoother.advance_to(1000.0).is_empty() and smoother.pending == 2
-  expect windows_of(smoother.feed([1000.0])) == [(0.0, 1000.0)]
+  expect windows_of(feed(edit smoother, [1000.0])) == [(0.0, 1000.0)]
 }
 
 test "a step is measured from the latest sample, and not from a time that was told" {
   var smoother = Smoother.new(Options { window: 3, delay: :centered, max_step: 2.0 })
-  expect (smoother.feed([0.0]) + smoother.advance_to(1.5)).is_empty()
-  expect windows_of(smoother.feed([3.0])) == [(0.0, 0.0)]
+  expect (feed(edit smoother, [0.0]) + smoother.advance_to(1.5)).is_empty()
+  expect windows_of(feed(edit smoother, [3.0])) == [(0.0, 0.0)]
 }
 
 test "only declaring a gap lifts the promise, even one made before any sample" {
   var smoother = Smoother.new(Options { window: 3, delay: :immediate })
   expect (smoother.advance_to(5.0) + smoother.advance_to(1.0) + smoother.flush()).is_empty()
   expect smoother.push(4.0, 0.0) fails :out_of_order
-  expect times_of(smoother.feed([5.0])) == [5.0]
+  expect times_of(feed(edit smoother, [5.0])) == [5.0]
   expect (smoother.declare_gap() + smoother.advance_to(1.0)).is_empty()
   expect smoother.push(0.5, 0.0) fails :out_of_order
-  expect times_of(smoother.feed([1.0])) == [1.0]
+  expect times_of(feed(edit smoother, [1.0])) == [1.0]
 }
 
 test "the message for a sample that's out of order covers a time that was told" {
@@ -213,138 +200,12 @@ test "the message for a sample that's out of order covers a time that was told" 
 
 test "a time that has passed, or isn't finite, changes nothing" {
   var smoother = Smoother.new(Options { window: 3, delay: :centered, max_step: 2.0 })
-  _ = smoother.feed([1.0, 2.0])
+  _ = feed(edit smoother, [1.0, 2.0])
   before = copy smoother
   expect smoother.advance_to(1.5).is_empty()
   bad = each(F64.nan(), F64.infinity(), -F64.infinity())
   expect smoother.advance_to(bad) fails :time_not_finite
   expect smoother.state() == before.state()
-}
-
-// Each estimate's time and value, and its window's start, end and size.
-fn fits_of(estimates: [Estimate]) -> List<(F64, F64, F64, F64, Int)> {
-  estimates.map(found => {
-    (found.time, found.value.round_to(9), found.window_start, found.window_end, found.window_size)
-  })
-}
-
-test "a time window answers a sample once a time more than ahead after it has come" {
-  var smoother = Smoother.timed(TimeOptions { back: 1.0, ahead: 1.0, degree: 0 })
-  expect (smoother.push(0.0, 0.0) + smoother.push(1.0, 3.0)).is_empty()
-  expect fits_of(smoother.push(1.5, 6.0)) == [(0.0, 1.5, 0.0, 1.0, 2)]
-  expect smoother.push(2.0, 3.0).is_empty()
-  expect fits_of(smoother.push(4.0, 10.0))
-    == [(1.0, 3.0, 0.0, 2.0, 4), (1.5, 4.0, 1.0, 2.0, 3), (2.0, 4.0, 1.0, 2.0, 3)]
-  expect fits_of(smoother.flush()) == [(4.0, 10.0, 4.0, 4.0, 1)]
-}
-
-test "with an ahead of 0, each sample is answered as it's added" {
-  var smoother = Smoother.timed(TimeOptions { back: 0.0, ahead: each(0.0, -0.0), degree: 1 })
-  for (time, reading, fitted, slope) in [
-    (0.0, 0.0, (0.0, 0.0, 0.0, 0.0, 1), none),
-    (0.0, 2.0, (0.0, 1.0, 0.0, 0.0, 2), none),
-    (1.0, 5.0, (1.0, 5.0, 0.0, 1.0, 3), some(4.0)),
-    (1.0, 7.0, (1.0, 6.0, 0.0, 1.0, 4), some(5.0)),
-  ] {
-    due = smoother.push(time, reading)
-    expect fits_of(due) == [fitted] and slopes_of(due) == [slope]
-  }
-}
-
-test "a time window stops at a gap, even with fewer times than its least" {
-  var smoother =
-    Smoother.timed(TimeOptions { back: 10.0, ahead: 10.0, least: 4, degree: 1, max_step: 2.0 })
-  expect (smoother.push(0.0, 0.0) + smoother.push(1.0, 1.0)).is_empty()
-  before = smoother.push(5.0, 100.0)
-  expect times_of(before) == [0.0, 1.0] and slopes_of(before) == [some(1.0), some(1.0)]
-  expect smoother.push(6.0, 98.0).is_empty()
-  after = smoother.flush()
-  expect times_of(after) == [5.0, 6.0] and slopes_of(after) == [some(-2.0), some(-2.0)]
-  expect windows_of(after) == [(5.0, 6.0), (5.0, 6.0)]
-}
-
-test "telling the time releases a time window's estimates as they fall due" {
-  var smoother = Smoother.timed(TimeOptions { back: 2.0, ahead: 1.0, degree: 1 })
-  expect (smoother.push(0.0, 0.0) + smoother.push(1.0, 2.0) + smoother.advance_to(1.0)).is_empty()
-  first = smoother.advance_to(1.5)
-  expect times_of(first) == [0.0] and slopes_of(first) == [some(2.0)]
-  expect smoother.advance_to(0.5).is_empty()
-  expect smoother.advance_to(F64.nan()) fails :time_not_finite
-  expect smoother.push(1.25, 9.0) fails :out_of_order
-  expect smoother.push(1.5, 3.0).is_empty()
-  rest = smoother.advance_to(3.0)
-  expect fits_of(rest) == [(1.0, 2.0, 0.0, 1.5, 3), (1.5, 3.0, 0.0, 1.5, 3)]
-  expect slopes_of(rest) == [some(2.0), some(2.0)]
-  expect (smoother.declare_gap() + smoother.push(0.0, 0.0)).is_empty() and smoother.pending == 1
-}
-
-test "time options that couldn't work are refused, with the one that's wrong" {
-  good = TimeOptions { back: 1.0, ahead: 1.0 }
-  bad = each(-1.0, F64.infinity(), F64.nan())
-  expect Smoother.timed(TimeOptions { ..good, back: bad }) fails :invalid_back
-  expect Smoother.timed(TimeOptions { ..good, ahead: bad }) fails :invalid_ahead
-  least = each(0, Int.min_value())
-  expect Smoother.timed(TimeOptions { ..good, least }) fails :least_too_small
-  expect Smoother.timed(TimeOptions { ..good, degree: -1 }) fails :negative_degree
-  max_step = each(0.0, F64.nan())
-  expect Smoother.timed(TimeOptions { ..good, max_step }) fails :max_step_not_positive
-}
-
-test "a time window may have a degree or a least that no stream could reach" {
-  (degree, least) = each<(Int, Int?)>((Int.max_value(), none), (3, some(Int.max_value())))
-  var smoother = Smoother.timed(TimeOptions { back: 0.0, ahead: 0.0, degree, least })
-  estimates = smoother.feed([1.0, 2.0, 3.0])
-  expect windows_of(estimates) == [(1.0, 1.0), (1.0, 2.0), (1.0, 3.0)]
-  expect estimates.all(found => found.slope is none)
-}
-
-test "back and ahead are compared with differences of times, with no slack" {
-  // 0.4 - 0.3 is a little over 0.1, though 0.3 + 0.1 is 0.4.
-  var smoother = Smoother.timed(TimeOptions { back: 0.1, ahead: 0.1, degree: 0 })
-  expect windows_of(smoother.feed([0.3, 0.4]) + smoother.flush()) == [(0.3, 0.3), (0.4, 0.4)]
-
-  // A difference that's too large for an F64 is out of any reach.
-  widest = F64.max_value()
-  smoother = Smoother.timed(TimeOptions { back: widest, ahead: widest, degree: 0 })
-  estimates = smoother.push(-1e308, 0.0) + smoother.push(1e308, 0.0) + smoother.flush()
-  expect windows_of(estimates) == [(-1e308, -1e308), (1e308, 1e308)]
-}
-
-test "a time window keeps only the samples that an estimate may need" {
-  var smoother = Smoother.timed(TimeOptions { back: 3.0, ahead: 2.0, degree: 1, max_step: 50.0 })
-  for i in 0..100 {
-    _ = smoother.push(F64(i), 0.0)
-    expect smoother.window.size() == min(i + 1, 6)
-  }
-
-  _ = smoother.flush()
-  expect smoother.window.samples().map(sample => sample.time) == [96.0, 97.0, 98.0, 99.0]
-  _ = smoother.advance_to(120.0)
-  expect smoother.window.samples().map(sample => sample.time) == [98.0, 99.0]
-  _ = smoother.advance_to(150.0)
-  expect smoother.window.size() == 0
-}
-
-test "a sparse series takes in earlier times, until it has its least" {
-  samples = [0.0, 2.0, 4.0, 6.0].map(time => Sample { time, value: time * time })
-  options = TimeOptions { back: 0.5, ahead: 0.5 }
-  estimates = smooth_timed(samples, options)
-  expect windows_of(estimates) == [(0.0, 0.0), (0.0, 2.0), (0.0, 4.0), (2.0, 6.0)]
-  expect estimates.map(found => found.window_size) == [1, 2, 3, 3]
-  expect slopes_of(estimates) == [none, none, some(8.0), some(12.0)]
-  expect estimates[2..].all(found => found.curvature is some(number) and number.is_near(2.0, 1e-12))
-
-  alone = smooth_timed(samples, TimeOptions { ..options, least: 1 })
-  expect alone.map(found => found.window_size) == [1, 1, 1, 1]
-  expect alone.all(found => found.slope is none)
-}
-
-test "a series for a time window is refused for bad options or a bad sample" {
-  samples = [0.0, 2.0, 1.0].map(time => Sample { time, value: 0.0 })
-  expect smooth_timed(samples, TimeOptions { back: -1.0, ahead: 1.0 }) fails :invalid_back
-  options = TimeOptions { back: 1.0, ahead: 1.0 }
-  expect smooth_timed(samples, options) fails BadSample { index: 2, reason: :out_of_order }
-  expect smooth_timed([], options).is_empty()
 }
 
 test "of several faults in counted options, the first is reported" {

@@ -1,5 +1,6 @@
-// What the tests share: ways to make samples, and the calls and options that are generated.
-import ../slopes { Options, Sample, TimeOptions }
+// What the tests share: ways to make samples and to read estimates, and the calls and options that
+// are generated.
+import ../slopes { Estimate, Options, Sample, Smoother, TimeOptions }
 
 pub fn samples_at(points: [(F64, F64)]) -> List<Sample> {
   points.map(((time, value)) => Sample { time, value })
@@ -8,6 +9,23 @@ pub fn samples_at(points: [(F64, F64)]) -> List<Sample> {
 // A sample for each reading, a second apart.
 pub fn each_second(readings: [F64]) -> List<Sample> {
   List.filled_by(readings.size, i => Sample { time: F64(i), value: readings[i] })
+}
+
+// Pushes a reading of the parabola t * t at each time.
+pub fn feed(edit smoother: Smoother, times: [F64]) -> List<Estimate> {
+  var estimates = List<Estimate>()
+  for time in times { estimates.append(smoother.push(time, time * time)) }
+  estimates
+}
+
+pub fn times_of(estimates: [Estimate]) -> List<F64> { estimates.map(estimate => estimate.time) }
+
+pub fn windows_of(estimates: [Estimate]) -> List<(F64, F64)> {
+  estimates.map(estimate => (estimate.window_start, estimate.window_end))
+}
+
+pub fn slopes_of(estimates: [Estimate]) -> List<F64?> {
+  estimates.map(estimate => estimate.slope.map(slope => slope.round_to(9)))
 }
 
 pub type Small = Int where 0 <= it <= 5
