@@ -328,6 +328,7 @@ pub fn largest_magnitude(numbers: [F64]) -> F64 {
   // twice as fast. A large fit would otherwise spend a third of its time here.
   var front = 0.0, back = 0.0
   for i in 0..(numbers.size + 1) / 2 {
+    // Each is the largest of the numbers that it has passed.
     invariant is_largest_magnitude(front, numbers[..i])
     invariant is_largest_magnitude(back, numbers[numbers.size - i..])
 

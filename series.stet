@@ -13,6 +13,8 @@ fn smooth_with(samples: [Sample], settings: Settings) -> List<Estimate> fails Ba
   for index, sample in samples {
     invariant identical(smoother.now, latest_time(samples[..index]))
     invariant identical(answered(estimates) + smoother.waiting(), samples[..index])
+
+    // This ties the smoother's samples since the last gap to their places in the series.
     invariant smoother.has_read(samples, index)
     invariant every i, estimate in estimates { settings.gives_in_series(estimate, samples, i) }
 

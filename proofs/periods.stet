@@ -43,6 +43,7 @@ internal proof fn pushing_keeps_pace(
     if a.is_due(i, sample.time) {
       one_window(a, b, i, estimate, b_due[i])
     } else {
+      // This estimate couldn't wait, so it was fitted with the new sample.
       one_window(a_after, b_after, -1, estimate, b_due[i])
     }
   }

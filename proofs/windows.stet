@@ -1,6 +1,7 @@
 // Why the samples that are kept give the same fits as all of those since the last gap.
 part of slopes
 
+// The samples that a smoother keeps will do for every estimate that it has yet to give.
 proof fn kept_are_enough(smoother: Smoother) {
   spec window = smoother.window.samples()
   spec earliest = earliest_time(window, smoother.pending, smoother.now)
@@ -10,13 +11,14 @@ proof fn kept_are_enough(smoother: Smoother) {
   skipped_are_not_needed(smoother.settings, window, smoother.run, earliest)
 }
 
-// A new sample can only add to the distinct times, so none that was dropped is needed again.
+// The same, once `next` has been added.
 proof fn kept_and_next_are_enough(smoother: Smoother, next: Sample) {
   spec (settings, window, run) = (smoother.settings, smoother.window.samples(), smoother.run[..])
   spec earliest = earliest_time(window, smoother.pending, smoother.now)
 
   claim settings.stands_for(window + [next], run + [next], earliest)
 
+  // A new sample can only add to the distinct times, so none that was dropped is needed again.
   reach.longer_run_skips_too(settings.reach, run, run.size - window.size, earliest, next)
   skipped_are_not_needed(settings, window + [next], run + [next], earliest)
 }
